@@ -1,0 +1,13 @@
+# Notes
+
+## Open questions about the spec
+- **Does it matter which hand finishes on which hold?** The spec gives "hand positions", so it does here: `finish a b` wants the left hand on a and the right on b. The other way round can need a different span.
+- **May the hands cross?** The spec only limits their distance, so they may cross, and move down or sideways, freely.
+
+## Rules that must always hold
+1. A climber with the reported span can finish: the moves lead from the start to the finish, one hand at a time, and no position is wider than that span.
+2. No climber with a smaller span can finish, by any moves.
+3. Both hands are never on one single-hand hold, not even at the start or the finish.
+4. A route is only called impossible if no span at all finishes it.
+5. The stretch that's called the widest is in the moves, and none of them is wider.
+6. Rounding never flips a close call: a hold is rounded to the grid once, distances are straight lines through space that are compared exactly, and the printed span is never too short.
