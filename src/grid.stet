@@ -1,0 +1,36 @@
+// Points on the three-dimensional grid, and exact distances between them. Lengths are counted in
+// grid steps, and stay squared until they're printed, so comparing two of them never rounds.
+
+pub const steps_per_cm = 1000
+
+// This is 5 km each way, which keeps every squared distance inside an Int.
+pub type Coordinate = Int where -500_000_000 <= it <= 500_000_000
+
+// The square of a length in grid steps.
+pub type Squared = Int where 0 <= it <= 3_000_000_000_000_000_000
+
+pub data Point { x: Coordinate, y: Coordinate, z: Coordinate }
+
+// The square of the straight line between two points, in unbounded arithmetic, for claims.
+pub spec fn exact_squared_distance(a: Point, b: Point) -> Int {
+  (a.x - b.x) * (a.x - b.x) + (a.y - b.y) * (a.y - b.y) + (a.z - b.z) * (a.z - b.z)
+}
+
+pub fn squared_distance(a: Point, b: Point) -> Squared {
+  claim never panics
+  claim result == exact_squared_distance(a, b)
+
+  (x, y, z) = (a.x - b.x, a.y - b.y, a.z - b.z)
+  x * x + y * y + z * z
+}
+
+// Returns the fewest whole grid steps that cover a length. Rounding to the nearest step instead
+// could give a span that's too short to work.
+pub fn steps_to_cover(squared: Squared) -> Size {
+  claim never panics
+  claim result * result >= squared
+  claim every fewer in 0..result { fewer * fewer < squared }
+
+  root = squared.isqrt()
+  if root * root == squared { root } else { root + 1 }
+}
