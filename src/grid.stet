@@ -4,7 +4,9 @@
 pub const steps_per_cm = 1000
 
 // This is 5 km each way, which keeps every squared distance inside an Int.
-pub type Coordinate = Int where -500_000_000 <= it <= 500_000_000
+pub const max_coordinate = 500_000_000
+
+pub type Coordinate = Int where -max_coordinate <= it <= max_coordinate
 
 // The square of a length in grid steps.
 pub type Squared = Int where 0 <= it <= 3_000_000_000_000_000_000
