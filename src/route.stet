@@ -25,8 +25,8 @@ pub fn Route.new(take holds: List<Hold>, start: Position, finish: Position) -> R
     result.holds == old holds and result.start == start and result.finish == finish
   }
 
-  if not allows(holds, start) { fail ForbiddenMatch.at_start }
-  if not allows(holds, finish) { fail ForbiddenMatch.at_finish }
+  if is_forbidden_match(holds, start) { fail ForbiddenMatch.at_start }
+  if is_forbidden_match(holds, finish) { fail ForbiddenMatch.at_finish }
   Route { holds, start, finish }
 }
 
@@ -34,10 +34,16 @@ pub fn is_on(holds: [Hold], position: Position) -> Bool {
   position.left < holds.size and position.right < holds.size
 }
 
-pub fn allows(holds: [Hold], position: Position) -> Bool {
+fn is_forbidden_match(holds: [Hold], position: Position) -> Bool {
   require is_on(holds, position)
 
-  position.left != position.right or not holds[position.left].is_single_hand
+  position.left == position.right and holds[position.left].is_single_hand
+}
+
+pub fn Route.allows(self, position: Position) -> Bool {
+  require is_on(@holds, position)
+
+  not is_forbidden_match(@holds, position)
 }
 
 // Returns the squared distance between the hands.

@@ -1,0 +1,77 @@
+// Small routes for tests, and a slow, plain solver that's written from the spec's words. It
+// searches whole positions, and calls none of the program's logic.
+import ./grid { Point }
+import ./route { Hold, Position, Route }
+
+// With so few values, ties are common, and so are two holds in one place.
+pub type Near = Int where 0 <= it <= 4
+pub data Spot { x: Near, y: Near, z: Near, is_single_hand: Bool }
+
+pub fn jug(x: Near, y: Near) -> Spot { Spot { x, y, z: 0, is_single_hand: false } }
+
+pub fn mono(x: Near, y: Near) -> Spot { Spot { x, y, z: 0, is_single_hand: true } }
+
+pub fn at(left: Size, right: Size) -> Position { Position { left, right } }
+
+pub fn route_of(spots: [Spot], start: Position, finish: Position) -> Route {
+  holds = List.filled_by(spots.size, i => {
+    Spot { x, y, z, is_single_hand } = spots[i]
+    Hold { name: "h{i}", panel: "wall", point: Point { x, y, z }, is_single_hand }
+  })
+
+  Route(holds, start, finish) catch _ { panic("the test's route has a forbidden match") }
+}
+
+// Any route of 1 to 9 holds. The four ends are wrapped around to fit the holds.
+pub data Sketch { first: Spot, others: [Spot?; 8], ends: [u8; 4] }
+
+// Returns none if the sketch starts or finishes with a forbidden match.
+pub fn Sketch.route(self) -> Route? {
+  spots = [@first] + @others.filter_map(spot => spot)
+  ends = @ends.map(end => Int(end) % spots.size)
+  for i in [0, 2] {
+    if ends[i] == ends[i + 1] and spots[ends[i]].is_single_hand { return none }
+  }
+
+  route_of(spots, at(ends[0], ends[1]), at(ends[2], ends[3]))
+}
+
+pub fn width(route: Route, position: Position) -> Int {
+  a = route.holds[position.left].point
+  b = route.holds[position.right].point
+  (a.x - b.x).pow(2) + (a.y - b.y).pow(2) + (a.z - b.z).pow(2)
+}
+
+pub fn fits(route: Route, position: Position, span: Int) -> Bool {
+  is_match = position.left == position.right
+  width(route, position) <= span and not (is_match and route.holds[position.left].is_single_hand)
+}
+
+// Returns none if a climber with this squared span can't finish.
+pub fn fewest_moves(route: Route, span: Int) -> Int? {
+  if not fits(route, route.start, span) { return none }
+  var seen = Set.of([route.start]), queue = Deque<(Position, Int)>()
+  queue.push_back((route.start, 0))
+  while queue.pop_front() is some((position, moves)) {
+    if position == route.finish { return moves }
+    for hold in 0..route.holds.size {
+      for next in [at(hold, position.right), at(position.left, hold)] {
+        if fits(route, next, span) and not seen.has(next) {
+          seen.add(next)
+          queue.push_back((next, moves + 1))
+        }
+      }
+    }
+  }
+
+  none
+}
+
+// Tries every squared span that two Spots can be apart.
+pub fn smallest_span(route: Route) -> Int? {
+  for span in 0..=48 {
+    if fewest_moves(route, span) is not none { return span }
+  }
+
+  none
+}
