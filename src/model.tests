@@ -75,3 +75,15 @@ pub fn smallest_span(route: Route) -> Int? {
 
   none
 }
+
+pub fn is_climb(route: Route, positions: [Position], span: Int) -> Bool {
+  for i in 1..positions.size {
+    left_moved = positions[i].left != positions[i - 1].left
+    right_moved = positions[i].right != positions[i - 1].right
+    if left_moved == right_moved { return false }
+  }
+
+  positions.first() == route.start
+    and positions.last() == route.finish
+    and positions.all(position => fits(route, position, span))
+}
