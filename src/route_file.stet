@@ -1,0 +1,147 @@
+// Reads the text that describes a wall and its route. README.md gives the format.
+import ./panel { Centimeters, Degrees, Panel }
+import ./route { Hold, Position, Route }
+
+// There's no line number if the mistake is that a line is missing.
+pub data Mistake { line_number: Size?, message: Text }
+
+// A mistake in the line that's being read.
+type BadLine { message: Text }
+
+// A start or finish line. Its holds are looked up last, so it may come before them.
+type Hands { line_number: Size, left: Text, right: Text }
+
+// What the lines so far have said.
+type Draft {
+  panel_names: Set<Text> = Set(),
+  current_panel: (Text, Panel)? = none,
+  holds: List<Hold> = [],
+  hold_indexes: Map<Text, Size> = Map(),
+  start: Hands? = none,
+  finish: Hands? = none,
+}
+
+pub fn parse(text: Str) -> Route {
+  var draft = Draft {}
+  for index, line in text.trim_prefix("\u{feff}").lines() {
+    line_number = index + 1
+    (content, _) = line.cut('#')
+    draft.add_line(line_number, content.words().list()) catch BadLine { message } {
+      fail Mistake { line_number, message }
+    }
+  }
+
+  draft.to_route()
+}
+
+fn Draft.add_line(edit self, line_number: Size, words: [Str]) {
+  keyword = words.first() else return
+  match keyword {
+    "panel" => @add_panel(words[1..])
+    "hold" => @add_hold(words[1..])
+    "start" => set_hands(edit @start, line_number, keyword, words[1..])
+    "finish" => set_hands(edit @finish, line_number, keyword, words[1..])
+    else => fail BadLine { message: "expected panel, hold, start or finish, but found '{keyword}'" }
+  }
+}
+
+fn Draft.add_panel(edit self, words: [Str]) {
+  usage = BadLine { message: "expected: panel NAME at X Y Z [tilt DEGREES] [turn DEGREES]" }
+  [name, "at", x, y, z, ..] = words else fail usage
+  (tilt, turn) = match words[5..] {
+    [] => ("0", "0")
+    ["tilt", a] => (a, "0")
+    ["turn", b] => ("0", b)
+    ["tilt", a, "turn", b] | ["turn", b, "tilt", a] => (a, b)
+    else => fail usage
+  }
+
+  if @panel_names.has(name) {
+    fail BadLine { message: "there's already a panel named '{name}'" }
+  }
+
+  @panel_names.add(name)
+  @current_panel = (
+    parse_name(name),
+    Panel {
+      x: parse_length(x),
+      y: parse_length(y),
+      z: parse_length(z),
+      tilt: parse_angle(tilt),
+      turn: parse_angle(turn),
+    },
+  )
+}
+
+fn Draft.add_hold(edit self, words: [Str]) {
+  (name, across, up, is_single_hand) = match words {
+    [a, b, c] => (a, b, c, false)
+    [a, b, c, "single"] => (a, b, c, true)
+    else => fail BadLine { message: "expected: hold NAME ACROSS UP [single]" }
+  }
+
+  (panel_name, surface) = @current_panel
+    else fail BadLine { message: "a hold has to come after its panel" }
+  if @hold_indexes.has(name) {
+    fail BadLine { message: "there's already a hold named '{name}'" }
+  }
+
+  point = surface.locate(parse_length(across), parse_length(up))
+  @hold_indexes[name] = @holds.size
+  @holds.push(Hold { name: parse_name(name), panel: panel_name, point, is_single_hand })
+}
+
+fn set_hands(edit hands: Hands?, line_number: Size, keyword: Str, words: [Str]) {
+  [left, right] = words else fail BadLine { message: "expected: {keyword} LEFT_HOLD RIGHT_HOLD" }
+  if hands is some(earlier) {
+    fail BadLine { message: "there's already a {keyword}, on line {earlier.line_number}" }
+  }
+
+  hands = Hands { line_number, left, right }
+}
+
+// Names are printed in the report, so one mustn't be able to control the terminal.
+fn parse_name(word: Str) -> Text {
+  if word.chars.any(char => char.is_unsafe_to_print()) {
+    fail BadLine { message: "a name can't have control characters" }
+  }
+
+  word
+}
+
+fn parse_length(word: Str) -> Centimeters {
+  if word.to_float() is some(number) and Centimeters.of(number) is some(length) { return length }
+  fail out_of_range(word, "centimeters", panel.max_centimeters)
+}
+
+fn parse_angle(word: Str) -> Degrees {
+  if word.to_float() is some(number) and Degrees.of(number) is some(angle) { return angle }
+  fail out_of_range(word, "degrees", panel.max_degrees)
+}
+
+fn out_of_range(word: Str, unit: Str, limit: F64) -> BadLine {
+  BadLine { message: "expected a number of {unit} from -{limit} to {limit}, but found '{word}'" }
+}
+
+fn Draft.to_route(self) -> Route {
+  start = @start else fail Mistake { line_number: none, message: "there's no start line" }
+  finish = @finish else fail Mistake { line_number: none, message: "there's no finish line" }
+  Route(@holds, @look_up(start), @look_up(finish)) catch route.ForbiddenMatch(end) {
+    hands = match end {
+      :at_start => start
+      :at_finish => finish
+    }
+
+    fail hands.mistake("both hands can't be on '{hands.left}', which is a single-hand hold")
+  }
+}
+
+fn Draft.look_up(self, hands: Hands) -> Position {
+  Position { left: @index_of(hands.left, hands), right: @index_of(hands.right, hands) }
+}
+
+fn Draft.index_of(self, name: Str, named_by: Hands) -> Size {
+  @hold_indexes.get(name) else fail named_by.mistake("there's no hold named '{name}'")
+}
+
+fn Hands.mistake(self, message: Str) -> Mistake { Mistake { line_number: @line_number, message } }

@@ -1,0 +1,112 @@
+import ./grid { Point }
+
+const corner = """
+  # A corner.
+  start jug jug
+  panel main at 0 10 0
+    hold jug 20 30.5
+  panel side at 100 0 0 tilt 30 turn 90  # This is the right wall.
+    hold mono 10 100 single
+
+  finish jug mono
+  """
+
+fn mistake_in(text: Str) -> Text {
+  _ = parse(text) catch mistake {
+    return if mistake.line_number is some(n) { "{n}: {mistake.message}" } else { mistake.message }
+  }
+
+  "no mistake"
+}
+
+// The line is read as line 3, below a panel and its one hold.
+fn mistake_in_line(line: Str) -> Text {
+  mistake_in("panel p at 0 0 0\nhold a 0 0\n{line}\nstart a a\nfinish a a")
+}
+
+test "each hold is placed on the panel above it" {
+  read = parse(corner)
+  expect read.holds == [
+    Hold {
+      name: "jug",
+      panel: "main",
+      point: Point { x: 20_000, y: 40_500, z: 0 },
+      is_single_hand: false,
+    },
+    Hold {
+      name: "mono",
+      panel: "side",
+      point: Point { x: 50_000, y: 86_603, z: 10_000 },
+      is_single_hand: true,
+    },
+  ]
+  expect read.start == Position { left: 0, right: 0 }
+  expect read.finish == Position { left: 0, right: 1 }
+}
+
+test "either angle may be left out, or come first" {
+  (angles, x, y, z) = each(
+    ("tilt 90", 1000, 0, 2000),
+    ("turn 90", 0, 2000, 1000),
+    ("turn 90 tilt 90", -2000, 0, 1000),
+  )
+  read = parse("panel p at 0 0 0 {angles}\nhold a 1 2\nstart a a\nfinish a a")
+  expect read.holds[0].point == Point { x, y, z }
+}
+
+test "a byte-order mark, CR LF and tabs are accepted" {
+  expect parse("\u{feff}" + corner.replace("\n", "\r\n").replace(" ", "\t")).holds
+    == parse(corner).holds
+}
+
+test "a line of the wrong shape is refused" {
+  expect mistake_in_line("foot b 0 0")
+    == "3: expected panel, hold, start or finish, but found 'foot'"
+  expect mistake_in_line(each("hold b 0", "hold b 0 0 singel", "hold b 0 0 single x"))
+    == "3: expected: hold NAME ACROSS UP [single]"
+  expect mistake_in_line("panel q " + each("0 0 0", "at 0 0 0 tilt", "at 0 0 0 tilt 1 tilt 2"))
+    == "3: expected: panel NAME at X Y Z [tilt DEGREES] [turn DEGREES]"
+  expect mistake_in_line("finish a") == "3: expected: finish LEFT_HOLD RIGHT_HOLD"
+}
+
+test "a number has to be in range" {
+  bad = each("nan", "inf", "-100000.001", "1e999", "1,5", "12cm")
+  expect mistake_in_line("hold b {bad} 0")
+    == "3: expected a number of centimeters from -100000 to 100000, but found '{bad}'"
+  expect mistake_in_line("panel q at 0 0 0 turn 361")
+    == "3: expected a number of degrees from -360 to 360, but found '361'"
+  expect mistake_in_line("panel q at 100000 -100000 0 tilt -360") == "no mistake"
+}
+
+test "nothing can be given twice" {
+  expect mistake_in_line("panel p at 1 1 1") == "3: there's already a panel named 'p'"
+  expect mistake_in_line("panel q at 1 1 1\nhold a 1 1") == "4: there's already a hold named 'a'"
+  expect mistake_in_line("start a a") == "4: there's already a start, on line 3"
+  expect mistake_in_line("finish a a") == "5: there's already a finish, on line 3"
+}
+
+test "nothing can be missing" {
+  expect mistake_in("") == "there's no start line"
+  expect mistake_in("start a a") == "there's no finish line"
+  expect mistake_in("hold a 0 0") == "1: a hold has to come after its panel"
+  expect mistake_in(corner.replace("finish jug mono", "finish jug top"))
+    == "8: there's no hold named 'top'"
+}
+
+test "matching on a single-hand hold is refused at either end" {
+  expect mistake_in(corner.replace("start jug jug", "start mono mono"))
+    == "2: both hands can't be on 'mono', which is a single-hand hold"
+  expect mistake_in(corner.replace("finish jug mono", "finish mono mono"))
+    == "8: both hands can't be on 'mono', which is a single-hand hold"
+}
+
+test "a name can be in any script, but can't control the terminal" {
+  expect mistake_in_line("hold 岩-1 0 0") == "no mistake"
+  expect mistake_in_line("hold \u{1b}[2J 0 0") == "3: a name can't have control characters"
+}
+
+test "damaged text is read or refused, and never panics" (place: u16, inserted: Char?) {
+  at = Int(place) % corner.size
+  rest = if inserted is some(char) { "{char}{corner[at + 1..]}" } else { "" }
+  _ = mistake_in(corner[..at] + rest)
+}
