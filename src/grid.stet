@@ -8,13 +8,19 @@ pub const max_coordinate = 500_000_000
 
 pub type Coordinate = Int where -max_coordinate <= it <= max_coordinate
 
+pub const max_squared = 3 * (2 * max_coordinate) * (2 * max_coordinate)
+
 // The square of a length in grid steps.
-pub type Squared = Int where 0 <= it <= 3_000_000_000_000_000_000
+pub type Squared = Int where 0 <= it <= max_squared
 
 pub data Point { x: Coordinate, y: Coordinate, z: Coordinate }
 
 // The square of the straight line between two points, in unbounded arithmetic, for claims.
 pub spec fn exact_squared_distance(a: Point, b: Point) -> Int {
+  opaque
+
+  claim 0 <= result <= max_squared
+
   (a.x - b.x) * (a.x - b.x) + (a.y - b.y) * (a.y - b.y) + (a.z - b.z) * (a.z - b.z)
 }
 

@@ -5,7 +5,7 @@
 // between a left grip and a right one. For n holds that's 2n nodes and n² links, where a graph of
 // positions would have n² nodes and n³ links.
 import ./grid { Squared }
-import ./route { Position, Route }
+import ./route { Position, Route, is_legal, width }
 
 // The left hand's grips come first, in the order of the holds, and then the right hand's.
 pub type Grip = Size
@@ -29,6 +29,41 @@ pub fn position(route: Route, grip: Grip, partner: Grip) -> Position {
 
 // Returns the stretch between a grip and one of its partners, or none if that match is forbidden.
 pub inline fn link(route: Route, grip: Grip, partner: Grip) -> Squared? {
+  proved require are_partners(route, grip, partner)
+  claim (result is not none) == are_linked(route, grip, partner)
+  claim if result is some(stretch) { stretch == link_width(route, grip, partner) }
+
   both = position(route, grip, partner)
   if route.allows(both) { route.stretch(both) } else { none }
+}
+
+// One is a grip of the left hand, and the other of the right.
+pub spec fn are_partners(route: Route, a: Int, b: Int) -> Bool {
+  holds = route.holds.size
+  0 <= a < holds <= b < 2 * holds or 0 <= b < holds <= a < 2 * holds
+}
+
+pub spec fn pair(route: Route, a: Int, b: Int) -> Position {
+  if not are_partners(route, a, b) { return Position { left: 0, right: 0 } }
+  Position { left: min(a, b), right: max(a, b) - route.holds.size }
+}
+
+pub spec fn are_linked(route: Route, a: Int, b: Int) -> Bool {
+  are_partners(route, a, b) and is_legal(route.holds, pair(route, a, b))
+}
+
+pub spec fn link_width(route: Route, a: Int, b: Int) -> Int { width(route, pair(route, a, b)) }
+
+pub spec fn has_grip(route: Route, position: Position, grip: Int) -> Bool {
+  grip == position.left and grip < route.holds.size or grip == route.holds.size + position.right
+}
+
+// Every legal position is a link, in both directions.
+pub proof fn position_is_link(route: Route, position: Position) {
+  require is_legal(route.holds, position)
+
+  spec a = position.left
+  spec b = route.holds.size + position.right
+  claim are_linked(route, a, b) and link_width(route, a, b) == width(route, position)
+  claim are_linked(route, b, a) and link_width(route, b, a) == width(route, position)
 }

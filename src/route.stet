@@ -49,6 +49,7 @@ pub fn Route.allows(self, position: Position) -> Bool {
 // Returns the squared distance between the hands.
 pub fn Route.stretch(self, position: Position) -> Squared {
   require is_on(@holds, position)
+  claim result == width(self, position)
 
   grid.squared_distance(@holds[position.left].point, @holds[position.right].point)
 }
@@ -60,13 +61,15 @@ pub spec fn is_legal(holds: [Hold], position: Position) -> Bool {
     and not (position.left == position.right and holds[position.left].is_single_hand)
 }
 
+// The squared distance between the hands.
+pub spec fn width(route: Route, position: Position) -> Int {
+  if position.left >= route.holds.size or position.right >= route.holds.size { return 0 }
+  grid.exact_squared_distance(route.holds[position.left].point, route.holds[position.right].point)
+}
+
 // A climber with this squared span can be in this position.
 pub spec fn can_hold(route: Route, position: Position, span: Int) -> Bool {
-  is_legal(route.holds, position)
-    and grid.exact_squared_distance(
-      route.holds[position.left].point,
-      route.holds[position.right].point,
-    ) <= span
+  is_legal(route.holds, position) and width(route, position) <= span
 }
 
 // One hand moves, and the other stays.
@@ -86,3 +89,6 @@ pub spec fn is_attempt(route: Route, positions: [Position], span: Int) -> Bool {
 pub spec fn is_climb(route: Route, positions: [Position], span: Int) -> Bool {
   is_attempt(route, positions, span) and positions[positions.size - 1] == route.finish
 }
+
+// A sequence of positions of any length, for claims about all of them.
+pub spec data Walk { positions: List<Position> }
