@@ -1,0 +1,122 @@
+// Why the moves that the search finds are a climb, and why no climb has fewer.
+part of moves
+
+spec fn is_in_reach(route: Route, span: Int, a: Int, b: Int) -> Bool {
+  are_linked(route, a, b) and link_width(route, a, b) <= span
+}
+
+// The grip has a way, of at most this many moves.
+spec fn is_within(ways: [Way?], grip: Int, moves: Int) -> Bool {
+  0 <= grip < ways.size and ways[grip] is some(way) and way.moves <= moves
+}
+
+spec fn starts_within(route: Route, ways: [Way?], moves: Int) -> Bool {
+  is_within(ways, route.start.left, moves)
+    or is_within(ways, route.holds.size + route.start.right, moves)
+}
+
+// The way's next grip is in reach, and one move nearer to the finish.
+spec fn leads_on(route: Route, span: Int, ways: [Way?], grip: Int, way: Way) -> Bool {
+  is_in_reach(route, span, way.next, grip)
+    and way.next < ways.size
+    and ways[way.next]?.moves == way.moves - 1
+}
+
+// Every way can be followed to one of the finish's grips, in at most this many moves.
+spec fn are_sound(route: Route, span: Int, ways: [Way?], moves: Int) -> Bool {
+  ways.size == 2 * route.holds.size
+    and is_within(ways, route.finish.left, 0)
+    and is_within(ways, route.holds.size + route.finish.right, 0)
+    and every grip in 0..ways.size {
+      if ways[grip] is some(way) {
+        way.moves <= moves
+          and if way.moves == 0 {
+            has_grip(route, route.finish, grip)
+          } else {
+            leads_on(route, span, ways, grip, way)
+          }
+      }
+    }
+}
+
+// No way of up to this many moves has been missed.
+spec fn are_complete(route: Route, span: Int, ways: [Way?], moves: Int) -> Bool {
+  every a in 0..ways.size {
+    every b in 0..ways.size {
+      if ways[a] is some(way) and way.moves < moves and is_in_reach(route, span, a, b) {
+        is_within(ways, b, way.moves + 1)
+      }
+    }
+  }
+}
+
+// The ways are those from before, and new ones that take one more than this many moves.
+spec fn only_adds(route: Route, span: Int, before: [Way?], after: [Way?], moves: Int) -> Bool {
+  before.size == after.size and every grip in 0..after.size {
+    after[grip] == before[grip]
+      or (before[grip] is none
+        and after[grip] is some(way)
+        and way.moves == moves + 1
+        and leads_on(route, span, before, grip, way))
+  }
+}
+
+spec fn partners_have_ways(route: Route, span: Int, ways: [Way?], grip: Int) -> Bool {
+  every other in 0..ways.size {
+    if is_in_reach(route, span, grip, other) { ways[other] is not none }
+  }
+}
+
+// Both grips of a position have ways that are as short as the rest of its climb.
+proof fn keeps_up(
+  route: Route,
+  span: Int,
+  ways: [Way?],
+  moves: Int,
+  positions: [Position],
+  left: Int,
+) {
+  require are_sound(route, span, ways, moves), are_complete(route, span, ways, moves)
+  require is_climb(route, positions, span), 0 <= left <= moves, left < positions.size
+
+  spec position = positions[positions.size - 1 - left]
+  claim is_within(ways, position.left, left)
+  claim is_within(ways, route.holds.size + position.right, left)
+
+  decreases left
+
+  if left > 0 {
+    keeps_up(route, span, ways, moves, positions, left - 1)
+    grips.position_is_link(route, position)
+  }
+}
+
+proof fn no_climb_is_shorter(route: Route, span: Int, ways: [Way?], moves: Int) {
+  require are_sound(route, span, ways, moves), are_complete(route, span, ways, moves)
+  require route.start != route.finish, not starts_within(route, ways, moves - 1)
+  claim every walk: Walk {
+    if is_climb(route, walk.positions, span) { walk.positions.size >= moves + 2 }
+  } by {
+    if walk.positions.size < moves + 2 {
+      keeps_up(route, span, ways, moves, walk.positions, walk.positions.size - 2)
+    }
+  }
+}
+
+// Once a level adds nothing, the ways are complete for a climb of any length.
+proof fn no_climb_at_all(route: Route, span: Int, ways: [Way?], moves: Int) {
+  require are_sound(route, span, ways, moves), are_complete(route, span, ways, moves + 1)
+  require not starts_within(route, ways, moves)
+  claim every walk: Walk { not is_climb(route, walk.positions, span) } by {
+    if is_climb(route, walk.positions, span) {
+      keeps_up(
+        route,
+        span,
+        ways,
+        moves + walk.positions.size,
+        walk.positions,
+        walk.positions.size - 1,
+      )
+    }
+  }
+}
