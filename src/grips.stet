@@ -57,13 +57,3 @@ pub spec fn link_width(route: Route, a: Int, b: Int) -> Int { width(route, pair(
 pub spec fn has_grip(route: Route, position: Position, grip: Int) -> Bool {
   grip == position.left and grip < route.holds.size or grip == route.holds.size + position.right
 }
-
-// Every legal position is a link, in both directions.
-pub proof fn position_is_link(route: Route, position: Position) {
-  require is_legal(route.holds, position)
-
-  spec a = position.left
-  spec b = route.holds.size + position.right
-  claim are_linked(route, a, b) and link_width(route, a, b) == width(route, position)
-  claim are_linked(route, b, a) and link_width(route, b, a) == width(route, position)
-}

@@ -33,9 +33,10 @@ pub fn fewest(route: Route, span: Squared) -> List<Position>? {
 
   var moves = 0
   loop {
+    // Each way of up to `moves` moves has been found, and the start has none that's shorter.
     invariant are_sound(route, span, ways, moves)
-    invariant are_complete(route, span, ways, moves)
-    invariant not starts_within(route, ways, moves - 1)
+      and are_complete(route, span, ways, moves)
+      and not starts_within(route, ways, moves - 1)
     invariant 0 <= moves <= ways.count(way => way is not none)
     decreases ways.count(way => way is none)
 
@@ -112,23 +113,6 @@ fn add_partners(route: Route, span: Squared, way: Way, edit ways: [Way?]) -> Boo
   var has_added = false
   (first, end) = grips.partners(route, way.next)
   for partner in first..end {
-    invariant every grip in 0..ways.size {
-      ways[grip]
-        == if grip < partner
-            and (old ways)[grip] is none
-            and is_in_reach(route, span, way.next, grip) {
-              some(way)
-            } else {
-              (old ways)[grip]
-            }
-    }
-
-    invariant if has_added {
-      ways.count(each => each is none) < (old ways).count(each => each is none)
-    } else {
-      ways == old ways
-    }
-
     if ways[partner] is not none { continue }
     if grips.link(route, way.next, partner) is some(stretch) and stretch <= span {
       ways[partner] = way

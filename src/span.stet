@@ -34,16 +34,14 @@ pub fn smallest(route: Route) -> Squared? {
 
   proof start_is_reachable(route)
   loop {
-    invariant needs.size == is_settled.size == grips.count(route)
-    invariant are_enough(route, needs)
-    invariant are_relaxed(route, needs, is_settled)
+    // Each need is a span that gets to its grip, and no link from a settled grip can lower one.
+    invariant are_enough(route, needs) and are_relaxed(route, needs, is_settled)
     invariant every a in 0..needs.size {
       every b in 0..needs.size {
         if is_settled[a] and not is_settled[b] { needs[a] <= needs[b] }
       }
     }
 
-    invariant not is_settled[route.finish.left]
     decreases is_settled.count(settled => not settled)
 
     proof no_climb_undercuts(route, needs, is_settled)
@@ -81,8 +79,6 @@ fn cheapest_unsettled(needs: [Int], is_settled: [Bool]) -> Grip? {
       least == unreached
     }
 
-    invariant every other in 0..grip { is_settled[other] or needs[other] >= least }
-
     if need < least and not is_settled[grip] {
       cheapest = grip
       least = need
@@ -102,15 +98,6 @@ fn reach_from(route: Route, grip: Grip, edit needs: [Int]) {
   so_far = needs[grip]
   (first, end) = grips.partners(route, grip)
   for partner in first..end {
-    invariant every other in 0..needs.size {
-      needs[other]
-        == if first <= other < partner {
-          need_by_way_of(route, old needs, grip, other)
-        } else {
-          (old needs)[other]
-        }
-    }
-
     if needs[partner] <= so_far { continue }
     stretch = grips.link(route, grip, partner) else continue
     needs[partner] = min(needs[partner], max(so_far, stretch))

@@ -85,10 +85,7 @@ proof fn keeps_up(
 
   decreases left
 
-  if left > 0 {
-    keeps_up(route, span, ways, moves, positions, left - 1)
-    grips.position_is_link(route, position)
-  }
+  if left > 0 { keeps_up(route, span, ways, moves, positions, left - 1) }
 }
 
 proof fn no_climb_is_shorter(route: Route, span: Int, ways: [Way?], moves: Int) {

@@ -35,10 +35,6 @@ proof fn witness(route: Route, walk: Walk, span: Int) {
   claim if last == route.finish {
     any climb: Walk { is_climb(route, climb.positions, span) }
   }
-
-  prove ends_on(route, walk.positions, last.left, span)
-  prove ends_on(route, walk.positions, route.holds.size + last.right, span)
-  prove if last == route.finish { is_climb(route, walk.positions, span) }
 }
 
 proof fn start_is_reachable(route: Route) {
@@ -120,7 +116,6 @@ proof fn stays_settled(
 
   if at > 0 {
     stays_settled(route, needs, is_settled, positions, span, at - 1)
-    grips.position_is_link(route, positions[at])
   }
 }
 
