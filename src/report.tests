@@ -1,3 +1,4 @@
+import ./model { Sketch }
 import ./route_file
 
 fn report_for(text: Str) -> Text {
@@ -37,4 +38,33 @@ test "the span is rounded up, and its square is exact" {
       Minimum arm span: 100.001 cm (exactly the square root of 10000.000001)
       Widest stretch: 100.001 cm, at the start
       """)
+}
+
+// Reads a length such as 1.250 as grid steps.
+fn steps_in(word: Str) -> Int { word.replace(".", "").to_int() else panic("that's a length") }
+
+// The model names its holds h0, h1 and so on.
+fn hold_in(word: Str) -> Size { word[1..].parse_digits(10) else panic("that's a hold") }
+
+test "the printed moves work with the printed span, and a step less doesn't" (sketch: Sketch) {
+  drawn = sketch.route() else return
+  found = solution.solve(drawn) else return
+  lines = describe(drawn, found).lines().map(line => line.words().map(word => "{word}"))
+  span = steps_in(lines[0][3])
+  expect span == 0 or model.fewest_moves(drawn, (span - 1).pow(2)) is none
+
+  var positions = List<Position>(), marked = List<Int>()
+  for number, words in lines[6..] {
+    columns = words[if number == 0 { 1 } else { 2 }..]
+    position = model.at(hold_in(columns[0]), hold_in(columns[1]))
+    if positions.last() is some(before) {
+      expect words[1] == if position.right == before.right { "left" } else { "right" }
+    }
+
+    if columns.has("widest") { marked.push(model.width(drawn, position)) }
+    positions.push(position)
+  }
+
+  expect model.is_climb(drawn, positions, span.pow(2))
+  expect marked.size == 1 and positions.all(each => model.width(drawn, each) <= marked[0])
 }
