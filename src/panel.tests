@@ -1,3 +1,5 @@
+import ./space { Vector }
+
 fn angled(tilt: Degrees, turn: Degrees) -> Panel { Panel { x: 0, y: 0, z: 0, tilt, turn } }
 
 test "an upright panel only moves its holds by its origin" {
@@ -16,9 +18,30 @@ test "the right wall of a corner runs toward the viewer, and overhangs to the le
   expect angled(30, 90).locate(10, 100) == Point { x: -50_000, y: 86_603, z: 10_000 }
 }
 
+test "the left wall of a corner runs away from the viewer, and overhangs to the right" {
+  expect angled(0, -90).locate(10, 100) == Point { x: 0, y: 100_000, z: -10_000 }
+  expect angled(30, -90).locate(10, 100) == Point { x: 50_000, y: 86_603, z: -10_000 }
+}
+
+test "a panel that's tilted past a roof, or past a floor, runs down" {
+  expect angled(120, 0).locate(10, 100) == Point { x: 10_000, y: -50_000, z: 86_603 }
+  expect angled(-120, 0).locate(10, 100) == Point { x: 10_000, y: -50_000, z: -86_603 }
+  expect angled(180, 0).locate(10, 100) == Point { x: 10_000, y: -100_000, z: 0 }
+}
+
+test "a panel that's turned around runs to the left, and overhangs away from the viewer" {
+  expect angled(30, each(180.0, -180.0)).locate(10, 100)
+    == Point { x: -10_000, y: 86_603, z: -50_000 }
+}
+
 test "a hold goes to the nearest grid point, on either side of zero" {
   expect angled(0, 0).locate(0.0014, 0.0016) == Point { x: 1, y: 2, z: 0 }
   expect angled(0, 0).locate(-0.0014, -0.0016) == Point { x: -1, y: -2, z: 0 }
+}
+
+// A sixteenth is exact in a float. Rounding both halves up would make mirrored routes differ.
+test "a hold that's halfway between grid points goes away from zero" {
+  expect angled(0, 0).locate(0.0625, -0.0625) == Point { x: 63, y: -63, z: 0 }
 }
 
 test "the panel's origin and the hold's offset are added before they're rounded" {
@@ -42,4 +65,25 @@ test "angles don't change the distance between two holds on a panel" (
   squared = grid.squared_distance(panel.locate(first.0, first.1), panel.locate(second.0, second.1))
   along_face = (first.0 - second.0).hypot(first.1 - second.1)
   expect (F64(squared).sqrt() - along_face * 1000).abs() < 2
+}
+
+fn check_against_model(panel: Panel, across: Centimeters, up: Centimeters) {
+  origin = Vector { x: panel.x, y: panel.y, z: panel.z }
+  spot = space.place(origin, panel.tilt, panel.turn, across, up)
+  expect space.is_nearest(panel.locate(across, up), spot)
+}
+
+test "a hold is where the model puts it, at every 15 degrees of tilt and turn" {
+  for tilt in -360..=360 by 15 {
+    for turn in -360..=360 by 15 {
+      panel = Panel { x: -12.3456, y: 234.5678, z: -345.6789, tilt: F64(tilt), turn: F64(turn) }
+      for (across, up) in [(98.7654, 43.2109), (-99_999.9, -76_543.2)] {
+        check_against_model(panel, across, up)
+      }
+    }
+  }
+}
+
+test "any hold is where the model puts it" (panel: Panel, across: Centimeters, up: Centimeters) {
+  check_against_model(panel, across, up)
 }
