@@ -23,18 +23,75 @@ pub data Panel {
 
 // Returns the grid point nearest to a spot that's measured along the panel's face from its origin.
 pub fn Panel.locate(self, across: Centimeters, up: Centimeters) -> Point {
-  tilt = @tilt.to_radians()
-  turn = @turn.to_radians()
-  overhang = up * tilt.sin()
-  Point {
-    x: round_to_grid(@x + across * turn.cos() - overhang * turn.sin()),
-    y: round_to_grid(@y + up * tilt.cos()),
-    z: round_to_grid(@z + across * turn.sin() + overhang * turn.cos()),
-  }
+  claim never panics except [Angle.new]
+  claim is_nearest(result, placed(self, Angle(@tilt), Angle(@turn), across, up))
+
+  @locate_at_angles(Angle(@tilt), Angle(@turn), across, up)
+}
+
+// This is apart from `locate` so that its proof sees only the ranges of the sines and cosines.
+fn Panel.locate_at_angles(
+  self,
+  tilt: Angle,
+  turn: Angle,
+  across: Centimeters,
+  up: Centimeters,
+) -> Point {
+  claim never panics
+  claim is_nearest(result, placed(self, tilt, turn, across, up))
+
+  overhang = up * tilt.sine
+  x = @x + across * turn.cosine - overhang * turn.sine
+  y = @y + up * tilt.cosine
+  z = @z + across * turn.sine + overhang * turn.cosine
+
+  spec spot = placed(self, tilt, turn, across, up)
+  prove (x - spot.x).abs() <= 1e-9
+  prove (y - spot.y).abs() <= 1e-9
+  prove (z - spot.z).abs() <= 1e-9
+
+  Point { x: round_to_grid(x), y: round_to_grid(y), z: round_to_grid(z) }
+}
+
+// The prover can't see into `sin` and `cos`, so their range is checked as the program runs.
+type Ratio = F64 where -1.0 <= it <= 1.0
+
+data Angle { sine: Ratio, cosine: Ratio }
+
+fn Angle.new(degrees: Degrees) -> Angle {
+  claim result.sine == degrees.to_radians().sin() and result.cosine == degrees.to_radians().cos()
+
+  Angle { sine: degrees.to_radians().sin(), cosine: degrees.to_radians().cos() }
 }
 
 fn round_to_grid(centimeters: F64) -> Coordinate {
+  proved require centimeters.abs() <= 400_000.0
+  claim never panics
+  claim (F64(result) - centimeters * 1000.0).abs() <= 0.500001
+
   steps = (centimeters * F64(grid.steps_per_cm)).round()
   steps.to_int(-grid.max_coordinate, grid.max_coordinate)
     else panic("a hold is within three times max_centimeters of the wall's origin")
+}
+
+// A place in space before it's rounded, in centimeters.
+spec data Spot { x: F64, y: F64, z: F64 }
+
+// Rotates (a, b) in its plane, from the first axis toward the second.
+spec fn rotated(a: F64, b: F64, angle: Angle) -> (F64, F64) {
+  (a * angle.cosine - b * angle.sine, a * angle.sine + b * angle.cosine)
+}
+
+// Tilting swings the panel's top toward the viewer, and then turning does so to its right side.
+spec fn placed(panel: Panel, tilt: Angle, turn: Angle, across: F64, up: F64) -> Spot {
+  (y, outward) = rotated(up, 0.0, tilt)
+  (x, z) = rotated(across, outward, turn)
+  Spot { x: panel.x + x, y: panel.y + y, z: panel.z + z }
+}
+
+// The point is at most half a step of 0.001 cm away on each axis. The rest allows for the floats.
+spec fn is_nearest(point: Point, spot: Spot) -> Bool {
+  (F64(point.x) - spot.x * 1000.0).abs() <= 0.50001
+    and (F64(point.y) - spot.y * 1000.0).abs() <= 0.50001
+    and (F64(point.z) - spot.z * 1000.0).abs() <= 0.50001
 }
