@@ -1,4 +1,5 @@
 import ./grid { Point }
+import ./walls
 
 const corner = """
   # A corner.
@@ -42,6 +43,25 @@ test "each hold is placed on the panel above it" {
   ]
   expect read.start == Position { left: 0, right: 0 }
   expect read.finish == Position { left: 0, right: 1 }
+}
+
+test "each number of a panel and a hold keeps its place, its sign and its decimals" {
+  (panel, hold, x, y, z) = each(
+    ("1.5 -20 300", "0 0", 1_500, -20_000, 300_000),
+    ("-1.5 20 -300", "-4 -5", -5_500, 15_000, -300_000),
+    ("0.0004 0.0004 0", "0.0004 0.0004", 1, 1, 0),
+    ("0 0 250 turn -90", "10 100", 0, 100_000, 240_000),
+    ("0 300 0 tilt 120", "10 100", 10_000, 250_000, 86_603),
+    ("0 0 0 tilt -22.5", "10 100", 10_000, 92_388, -38_268),
+    ("0 0 0 turn -90 tilt 30", "10 100", 50_000, 86_603, -10_000),
+  )
+  read = parse("panel p at {panel}\nhold a {hold}\nstart a a\nfinish a a")
+  expect read.holds[0].point == Point { x, y, z }
+}
+
+test "a random wall is read as it was written" (seed: u64) {
+  wall = walls.draw(seed)
+  wall.expect_read_as(parse(wall.text))
 }
 
 test "either angle may be left out, or come first" {

@@ -1,0 +1,70 @@
+// Random walls of angled panels, each written as a route file, beside what that file means.
+import random
+import ./route { Position, Route }
+import ./space { Vector }
+
+pub data PlacedHold { name: Text, panel: Text, spot: Vector, is_single_hand: Bool }
+pub data Wall { text: Text, holds: List<PlacedHold>, start: Position, finish: Position }
+
+// Has more decimals than the grid, and is now and then whole.
+fn draw_number(edit rng: random.Rng, limit: Int) -> F64 {
+  parts = if rng.below(4) == 0 { 1 } else { 100_000 }
+  F64(rng.below(2 * limit * parts + 1) - limit * parts) / F64(parts)
+}
+
+// Returns none for an angle that's left out.
+fn draw_angle(edit rng: random.Rng) -> F64? {
+  if rng.below(4) == 0 { none } else { draw_number(edit rng, 360) }
+}
+
+fn draw_position(edit rng: random.Rng, holds: [PlacedHold]) -> Position {
+  loop {
+    (left, right) = (rng.below(holds.size), rng.below(holds.size))
+    if left != right or not holds[left].is_single_hand { return Position { left, right } }
+  }
+}
+
+// Draws one to four panels, some of them bare, on the scale of a gym or of the largest input.
+pub fn draw(seed: u64) -> Wall {
+  var rng = random.new(seed), lines = List<Text>(), holds = List<PlacedHold>()
+  size = if rng.below(4) == 0 { 100_000 } else { 300 }
+  for number in 0..1 + rng.below(4) {
+    panel = "p{number}"
+    (x, y, z) =
+      (draw_number(edit rng, size), draw_number(edit rng, size), draw_number(edit rng, size))
+    (tilt, turn) = (draw_angle(edit rng), draw_angle(edit rng))
+    var angles = List<Text>()
+    if tilt is some(degrees) { angles.push("tilt {degrees}") }
+    if turn is some(degrees) { angles.push("turn {degrees}") }
+    rng.shuffle(edit angles)
+    lines.push("panel {panel} at {x} {y} {z} {angles.join(" ")}")
+
+    for _ in 0..rng.below(4) + if number == 0 { 2 } else { 0 } {
+      name = "h{holds.size}"
+      (across, up) = (draw_number(edit rng, size), draw_number(edit rng, size))
+      is_single_hand = rng.below(2) == 0
+      lines.push("  hold {name} {across} {up} {if is_single_hand { "single" } else { "# single" }}")
+      spot = space.place(Vector { x, y, z }, tilt else 0, turn else 0, across, up)
+      holds.push(PlacedHold { name, panel, spot, is_single_hand })
+    }
+  }
+
+  (start, finish) = (draw_position(edit rng, holds), draw_position(edit rng, holds))
+  for line in [
+    "start h{start.left} h{start.right}",
+    "finish h{finish.left} h{finish.right}",
+    "# panel old at 1 2 3",
+    "",
+  ] {
+    lines.insert(rng.below(lines.size + 1), line)
+  }
+
+  Wall { text: lines.join("\n"), holds, start, finish }
+}
+
+pub fn Wall.expect_read_as(self, route: Route) {
+  expect route.start == @start and route.finish == @finish
+  expect route.holds.map(hold => (hold.name, hold.panel, hold.is_single_hand))
+    == @holds.map(hold => (hold.name, hold.panel, hold.is_single_hand))
+  for i, hold in route.holds { expect space.is_nearest(hold.point, @holds[i].spot) }
+}
