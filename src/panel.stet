@@ -24,7 +24,7 @@ pub data Panel {
 // Returns the grid point nearest to a spot that's measured along the panel's face from its origin.
 pub fn Panel.locate(self, across: Centimeters, up: Centimeters) -> Point {
   claim never panics except [Angle.new]
-  claim is_nearest(result, placed(self, Angle(@tilt), Angle(@turn), across, up))
+  claim is_located(self, across, up, result)
 
   @locate_at_angles(Angle(@tilt), Angle(@turn), across, up)
 }
@@ -59,7 +59,7 @@ type Ratio = F64 where -1.0 <= it <= 1.0
 data Angle { sine: Ratio, cosine: Ratio }
 
 fn Angle.new(degrees: Degrees) -> Angle {
-  claim result.sine == degrees.to_radians().sin() and result.cosine == degrees.to_radians().cos()
+  claim identical(angle_of(degrees), some(result))
 
   Angle { sine: degrees.to_radians().sin(), cosine: degrees.to_radians().cos() }
 }
@@ -72,6 +72,20 @@ fn round_to_grid(centimeters: F64) -> Coordinate {
   steps = (centimeters * F64(grid.steps_per_cm)).round()
   steps.to_int(-grid.max_coordinate, grid.max_coordinate)
     else panic("a hold is within three times max_centimeters of the wall's origin")
+}
+
+// The point is the nearest one to this spot on the panel.
+pub spec fn is_located(panel: Panel, across: Centimeters, up: Centimeters, point: Point) -> Bool {
+  opaque
+
+  angle_of(panel.tilt) is some(tilt)
+    and angle_of(panel.turn) is some(turn)
+    and is_nearest(point, placed(panel, tilt, turn, across, up))
+}
+
+spec fn angle_of(degrees: F64) -> Angle? {
+  radians = degrees.to_radians()
+  Angle { sine: try Ratio.of(radians.sin()), cosine: try Ratio.of(radians.cos()) }
 }
 
 // A place in space before it's rounded, in centimeters.

@@ -2,6 +2,8 @@
 import ./panel { Centimeters, Degrees, Panel }
 import ./route { Hold, Position, Route }
 
+part proofs/route_file
+
 // There's no line number if the mistake is that a line is missing.
 pub data Mistake { line_number: Size?, message: Text }
 
@@ -20,13 +22,37 @@ type Draft {
   start: Hands? = none,
   finish: Hands? = none,
 }
+  // A name leads to the hold that has it, and each hold's name leads back to it.
+  claim every name, index in @hold_indexes { index < @holds.size and @holds[index].name == name }
+  claim every index, hold in @holds { @hold_indexes.get(hold.name) == index }
 
 pub fn parse(text: Str) -> Route {
+  claim never panics except [panel.Angle.new]
+
+  read_lines(text.trim_prefix("\u{feff}").lines().map(line => line.cut('#').0.words().list()))
+}
+
+// Takes the words of each line, without its comment.
+fn read_lines(lines: [List<Str>]) -> Route {
+  // Each hold line gives one hold, in order, placed on the last panel above it.
+  claim if succeeds { lists_holds(lines, lines.size, result.holds) }
+
+  // The hands start and finish on the holds that are named, and a name can only mean one hold.
+  claim if succeeds {
+    gives_position(lines, "start", result.holds, result.start)
+      and gives_position(lines, "finish", result.holds, result.finish)
+      and have_distinct_names(result.holds)
+  }
+
   var draft = Draft {}
-  for index, line in text.trim_prefix("\u{feff}").lines() {
+  for index, words in lines {
+    invariant lists_holds(lines, index, draft.holds)
+    invariant is_panel_of(panel_above(lines, index), draft.current_panel)
+    invariant gives_hands(lines, index, "start", draft.start)
+    invariant gives_hands(lines, index, "finish", draft.finish)
+
     line_number = index + 1
-    (content, _) = line.cut('#')
-    draft.add_line(line_number, content.words().list()) catch BadLine { message } {
+    draft.add_line(line_number, words) catch BadLine { message } {
       fail Mistake { line_number, message }
     }
   }
@@ -46,6 +72,10 @@ fn Draft.add_line(edit self, line_number: Size, words: [Str]) {
 }
 
 fn Draft.add_panel(edit self, words: [Str]) {
+  claim if succeeds {
+    @current_panel is not none and is_panel_of(words, @current_panel)
+  }
+
   usage = BadLine { message: "expected: panel NAME at X Y Z [tilt DEGREES] [turn DEGREES]" }
   [name, "at", x, y, z, ..] = words else fail usage
   (tilt, turn) = match words[5..] {
@@ -74,6 +104,13 @@ fn Draft.add_panel(edit self, words: [Str]) {
 }
 
 fn Draft.add_hold(edit self, words: [Str]) {
+  claim if succeeds {
+    @current_panel is some((name, surface))
+      and @holds.last() is some(hold)
+      and @holds == old @holds + [hold]
+      and describes_hold(words, name, surface, hold)
+  }
+
   (name, across, up, is_single_hand) = match words {
     [a, b, c] => (a, b, c, false)
     [a, b, c, "single"] => (a, b, c, true)
@@ -87,8 +124,9 @@ fn Draft.add_hold(edit self, words: [Str]) {
   }
 
   point = surface.locate(parse_length(across), parse_length(up))
+  hold = Hold { name: parse_name(name), panel: panel_name, point, is_single_hand }
   @hold_indexes[name] = @holds.size
-  @holds.push(Hold { name: parse_name(name), panel: panel_name, point, is_single_hand })
+  @holds.push(hold)
 }
 
 fn set_hands(edit hands: Hands?, line_number: Size, keyword: Str, words: [Str]) {

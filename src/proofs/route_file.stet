@@ -1,0 +1,109 @@
+// What the lines of a route file mean, for the claims of the code that reads them.
+part of route_file
+
+spec fn begins_with(words: [Str], keyword: Str) -> Bool { words.size > 0 and words[0] == keyword }
+
+// A proof's strings have no limit on their size, and real ones do.
+spec fn number_in(word: Str) -> F64? {
+  if word.size <= Size.max_items() { word.to_float() } else { none }
+}
+
+spec fn length_at(words: [Str], at: Int) -> Centimeters? {
+  if not (0 <= at < words.size) { return none }
+  Centimeters.of(try number_in(words[at]))
+}
+
+// An angle follows its keyword, and is 0 if it's left out.
+spec fn angle_after(words: [Str], keyword: Str) -> Degrees? {
+  if words.size >= 7 and words[5] == keyword { return Degrees.of(try number_in(words[6])) }
+  if words.size >= 9 and words[7] == keyword { return Degrees.of(try number_in(words[8])) }
+  Degrees.of(try number_in("0"))
+}
+
+// Reads the words NAME at X Y Z [tilt DEGREES] [turn DEGREES].
+spec fn panel_in(words: [Str]) -> Panel? {
+  Panel {
+    x: try length_at(words, 2),
+    y: try length_at(words, 3),
+    z: try length_at(words, 4),
+    tilt: try angle_after(words, "tilt"),
+    turn: try angle_after(words, "turn"),
+  }
+}
+
+// If there's a current panel, it's the one in these words.
+spec fn is_panel_of(words: [Str], current: (Text, Panel)?) -> Bool {
+  (name, surface) = current else return true
+  begins_with(words, name) and panel_in(words) is some(read) and identical(read, surface)
+}
+
+// The words are NAME ACROSS UP [single].
+spec fn describes_hold(words: [Str], panel_name: Str, surface: Panel, hold: Hold) -> Bool {
+  begins_with(words, hold.name)
+    and hold.panel == panel_name
+    and hold.is_single_hand == (words.size > 3 and words[3] == "single")
+    and length_at(words, 1) is some(across)
+    and length_at(words, 2) is some(up)
+    and panel.is_located(surface, across, up, hold.point)
+}
+
+// The words after "panel", on the last such line among the first `count`.
+spec fn panel_above(lines: [List<Str>], count: Int) -> [Str] {
+  if not (0 < count <= lines.size) { return [] }
+  if begins_with(lines[count - 1], "panel") { return lines[count - 1][1..] }
+  panel_above(lines, count - 1)
+}
+
+// These are the holds of the first `count` lines.
+spec fn lists_holds(lines: [List<Str>], count: Int, holds: [Hold]) -> Bool {
+  if not (0 < count <= lines.size) { return holds.size == 0 }
+  if not begins_with(lines[count - 1], "hold") { return lists_holds(lines, count - 1, holds) }
+  panel_words = panel_above(lines, count - 1)
+  holds.size > 0
+    and panel_words.size > 0
+    and panel_in(panel_words) is some(surface)
+    and describes_hold(lines[count - 1][1..], panel_words[0], surface, holds[holds.size - 1])
+    and lists_holds(lines, count - 1, holds[..holds.size - 1])
+}
+
+spec fn names_hands(words: [Str], left: Str, right: Str) -> Bool {
+  words.size == 3 and words[1] == left and words[2] == right
+}
+
+// The hands are from the only line with this keyword among the first `count`, if there is one.
+spec fn gives_hands(lines: [List<Str>], count: Int, keyword: Str, hands: Hands?) -> Bool {
+  0 <= count <= lines.size
+    and (if hands is some(given) {
+      0 < given.line_number <= count and begins_with(lines[given.line_number - 1], keyword)
+    })
+    and every i in 0..count {
+      if begins_with(lines[i], keyword) {
+        hands is some(given)
+          and given.line_number == i + 1
+          and names_hands(lines[i], given.left, given.right)
+      }
+    }
+}
+
+// There's a line with this keyword, and it names the position's holds, left hand first.
+spec fn gives_position(
+  lines: [List<Str>],
+  keyword: Str,
+  holds: [Hold],
+  position: Position,
+) -> Bool {
+  position.left < holds.size
+    and position.right < holds.size
+    and (any words in lines { begins_with(words, keyword) })
+    and every words in lines {
+      if begins_with(words, keyword) {
+        names_hands(words, holds[position.left].name, holds[position.right].name)
+      }
+    }
+}
+
+spec fn have_distinct_names(holds: [Hold]) -> Bool {
+  every a in 0..holds.size {
+    every b in 0..a { holds[a].name != holds[b].name }
+  }
+}
