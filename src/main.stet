@@ -35,6 +35,27 @@ fn stop(exit: Exit, message: Str) -> u8 {
 }
 
 fn main() -> u8 {
+  // What's solved is the route in the whole input, and what's reported is that route's solution.
+  claim before route_file.parse(text) {
+    any read_input(_) returned input { text.bytes == input }
+  }
+
+  claim before solution.solve(route) {
+    any route_file.parse(_) returned read { identical(read, route) }
+  }
+
+  claim before report.describe(route, found) {
+    any solution.solve(solved) returned answer { identical(solved, route) and answer == found }
+  }
+
+  // Exit code 1 means impossible, and 0 means that the help or the whole report was printed.
+  claim if result == 1 { solution.solve returned none }
+  claim if solution.solve returned none { result == 1 }
+  claim if route_file.parse failed _ { result == 2 }
+  claim if result == 0 {
+    cli.report called or any report.describe(_, _) returned text { io.printed() == text.bytes }
+  }
+
   options = cli.read<Options>("reach") catch e { return cli.report(e) }
   input = read_input(options.file) catch e { return stop(:bad_input, "{e}") }
   text = input.utf8() else return stop(:bad_input, "the input isn't UTF-8 text")

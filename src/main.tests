@@ -49,6 +49,22 @@ test "bad input exits with 2" with scenarios {
   })
 }
 
+test "a wrong command line exits with 2, and prints no answer" with scenarios {
+  with_tool(() => {
+    for arguments in ["--wide in", "in in"] {
+      outcome = run_command(arguments)
+      expect outcome.exit_code == 2 and outcome.stdout == "" and outcome.stderr != ""
+    }
+  })
+}
+
+test "a mistake that quotes the input can't control the terminal" with scenarios {
+  with_tool(() => {
+    expect run_command("", input: "\u{1b}[2J\n")
+      == refusal(2, `line 1: expected panel, hold, start or finish, but found '\x1b[2J'`)
+  })
+}
+
 test "the help gives the format" with scenarios {
   with_tool(() => {
     expect run_command("--help").stdout.contains("hold NAME ACROSS UP [single]")

@@ -1,7 +1,7 @@
 // Words a solution for the route setter.
 import unicode
 import ./grid { Squared }
-import ./route { Hold, Position, Route }
+import ./route { Hold, Position, Route, is_legal }
 import ./solution { Solution }
 
 // One unit of these is a grid step, and a square grid step.
@@ -9,6 +9,10 @@ type Centimeters = Decimal(3)
 type SquareCentimeters = Decimal(6)
 
 pub fn describe(route: Route, found: Solution) -> Text {
+  proved require found.widest < found.positions.size
+  proved require every position in found.positions { is_legal(route.holds, position) }
+  claim never panics
+
   widest = found.positions[found.widest]
   moment = if found.widest == 0 { "at the start" } else { "after move {found.widest}" }
   square = SquareCentimeters.units(found.span).text().without_trailing_zeros()
