@@ -1,5 +1,8 @@
 // These tests run the real main on a simulated machine.
 import server/scenarios { CommandResult, run_command, start_command }
+import ./model
+import ./printed
+import ./walls
 
 const one_move = "panel p at 0 0 0\nhold a 0 0\nhold b 30 40 single\nstart a a\nfinish b a\n"
 
@@ -28,6 +31,31 @@ test "it reads a file or standard input" with scenarios {
     expect run_command("in") == CommandResult { stdout: one_move_report }
     expect run_command("", input: one_move) == CommandResult { stdout: one_move_report }
     expect run_command("-", input: one_move) == CommandResult { stdout: one_move_report }
+  })
+}
+
+test "the answer for a random wall is the plain solver's" (seed: u64) with scenarios {
+  wall = walls.draw(seed)
+  route = route_file.parse(wall.text)
+  wall.expect_read_as(route)
+  with_tool(() => {
+    outcome = run_command("", input: wall.text)
+    is_possible = model.fewest_moves(route, Int.max_value()) is not none
+    expect outcome.exit_code == if is_possible { 0 } else { 1 }
+    if is_possible { printed.expect_right(route, outcome.stdout) }
+  })
+}
+
+// Each span was worked out by hand, from the two holds' places in space.
+test "the span reaches across to a left wall, a panel past a roof and a box" with scenarios {
+  (panel, hold, span) = each(
+    ("0 0 200 turn -90", "120 0", "100.000"),   // (0, 0, 80)
+    ("60 300 0 tilt 120", "0 200", "264.576"),  // (60, 200, 173.205)
+    ("0 0 -25", "60 60", "65.000"),             // (60, 60, -25)
+  )
+  text = "panel p at 0 0 0\nhold a 60 0\npanel q at {panel}\nhold b {hold}\nstart a a\nfinish b b"
+  with_tool(() => {
+    expect run_command("", input: text).stdout.starts_with("Minimum arm span: {span} cm")
   })
 }
 

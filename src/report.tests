@@ -1,4 +1,5 @@
 import ./model { Sketch }
+import ./printed
 import ./route_file
 
 fn report_for(text: Str) -> Text {
@@ -67,4 +68,29 @@ test "the printed moves work with the printed span, and a step less doesn't" (sk
 
   expect model.is_climb(drawn, positions, span.pow(2))
   expect marked.size == 1 and positions.all(each => model.width(drawn, each) <= marked[0])
+}
+
+test "every word of the report is right, where many stretches tie" (sketch: Sketch) {
+  drawn = sketch.route() else return
+  printed.expect_right(drawn, describe(drawn, solution.solve(drawn) else return))
+}
+
+// As floats, the reaches from a to these two holds would be equal.
+test "a close call is decided exactly, across the largest wall" {
+  text = """
+    panel near at -100000 0 0
+      hold a -100000 0
+    panel far at 100000 0 0
+      hold wider 100000 0.001
+      hold nearer 100000 0
+    start a a
+    finish wider wider
+    """
+  expect report_for(text).starts_with("""
+    Minimum arm span: 400000.000 cm (exactly the square root of 160000000000)
+    Widest stretch: 400000.000 cm, after move 1
+    """)
+  expect report_for(text.replace("hold nearer 100000 0", "")).starts_with(
+    "Minimum arm span: 400000.001 cm (exactly the square root of 160000000000.000001)\n"
+  )
 }
