@@ -94,3 +94,24 @@ test "a close call is decided exactly, across the largest wall" {
     "Minimum arm span: 400000.001 cm (exactly the square root of 160000000000.000001)\n"
   )
 }
+
+test "of two equally good holds, the one that's first in the file is used" {
+  (first, second) = each(("a", "b"), ("b", "a"))
+  side = each(-30, 30)
+  report = report_for("""
+    panel p at 0 0 0
+      hold low 0 0
+      hold {first} {side} 40
+      hold {second} {-side} 40
+      hold top 0 80
+    start low low
+    finish top top
+    """)
+  expect report.words().has(first) and not report.words().has(second)
+}
+
+test "a hand on each of two single-hand holds at one grid point isn't a match" {
+  holds = "panel p at 0 0 0\nhold a 0 0 single\nhold b 0.0001 0 single\nhold c 0 0 single"
+  expect report_for("{holds}\nstart a b\nfinish b a")
+    .starts_with("Minimum arm span: 0.000 cm (exactly the square root of 0)\n")
+}

@@ -98,6 +98,22 @@ test "a number has to be in range" {
   expect mistake_in_line("panel q at 100000 -100000 0 tilt -360") == "no mistake"
 }
 
+test "every number on a line has its own range, which includes both ends" {
+  (line, unit, limit) = each(
+    ("panel q at N 0 0", "centimeters", 100_000),
+    ("panel q at 0 N 0", "centimeters", 100_000),
+    ("panel q at 0 0 N", "centimeters", 100_000),
+    ("hold b N 0", "centimeters", 100_000),
+    ("hold b 0 N", "centimeters", 100_000),
+    ("panel q at 0 0 0 tilt N", "degrees", 360),
+    ("panel q at 0 0 0 turn N", "degrees", 360),
+  )
+  end = each(-limit, limit)
+  expect mistake_in_line(line.replace("N", "{end}")) == "no mistake"
+  expect mistake_in_line(line.replace("N", "{end}.001"))
+    == "3: expected a number of {unit} from -{limit} to {limit}, but found '{end}.001'"
+}
+
 test "nothing can be given twice" {
   expect mistake_in_line("panel p at 1 1 1") == "3: there's already a panel named 'p'"
   expect mistake_in_line("panel q at 1 1 1\nhold a 1 1") == "4: there's already a hold named 'a'"
@@ -122,7 +138,21 @@ test "matching on a single-hand hold is refused at either end" {
 
 test "a name can be in any script, but can't control the terminal" {
   expect mistake_in_line("hold 岩-1 0 0") == "no mistake"
-  expect mistake_in_line("hold \u{1b}[2J 0 0") == "3: a name can't have control characters"
+  name = each("\u{1b}[2J", "a\u{9b}", "a\u{202e}b", "a\u{200e}")
+  expect mistake_in_line(each("hold {name} 0 0", "panel {name} at 0 0 0"))
+    == "3: a name can't have control characters"
+}
+
+test "case matters in a name, and a hold may share one with a panel" {
+  expect mistake_in_line(each("hold A 0 0", "panel P at 0 0 0", "hold p 0 0")) == "no mistake"
+  expect mistake_in(corner.replace("start jug jug", "start jug JUG"))
+    == "2: there's no hold named 'JUG'"
+}
+
+test "only the first mistake that's found is reported" {
+  expect mistake_in_line("hold a 1 1\nfoot b 0 0") == "3: there's already a hold named 'a'"
+  expect mistake_in("panel p at 0 0 0\nhold a 0 0 single\nstart a a\nfinish a a")
+    == "3: both hands can't be on 'a', which is a single-hand hold"
 }
 
 test "damaged text is read or refused, and never panics" (place: u16, inserted: Char?) {
