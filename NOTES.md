@@ -11,12 +11,14 @@
 4. A route is only called impossible if no span at all finishes it.
 5. The stretch that's called the widest is in the moves, and none of them is wider.
 6. Rounding never flips a close call: a hold is rounded to the grid once, distances are straight lines through space that are compared exactly, and the printed span is never too short.
+7. Each hold is at the grid point nearest to where the file puts it, on any panel at any angle.
 
 ## Other rules
 - A start or a finish that matches on a single-hand hold is a mistake in the input (exit code 2), and not an impossible route.
 - The start and the finish count as stretches. A route that starts at its finish has no moves, and needs the span of that one position.
 - Among equally short sequences, the order of the holds in the file decides, so a file always gives the same answer.
 - A panel has no edges, and blocks nothing: a hold may be anywhere on its plane, and a reach may pass through it.
+- A hold that's exactly halfway between grid points goes away from zero. A float can't hold most such numbers exactly, so they may go either way: 0.5005 becomes 0.500.
 - Two holds at one grid point are still two holds, so a hand on each isn't a match.
 - No two holds share a name, even on different panels, and nor do two panels. Case matters, and a name can't have control characters.
 - There's exactly one start line and one finish line, anywhere in the file. Only the first mistake that's found is reported.

@@ -21,7 +21,7 @@ That prints:
         5  right  horn        top             103.954
         6  left   top         top               0.000
 
-Lengths are printed rounded up, so the span is never too short. Of the sequences that fit the exact span, it shows one with the fewest moves.
+Lengths are printed rounded up, so the span is never too short for the holds as they lie on the grid. Of the sequences that fit the exact span, it shows one with the fewest moves.
 
 With no file, or with `-`, it reads standard input. It exits with 0 for an answer, 1 if no span can finish the route, 2 for a mistake in the input or the command line, and 3 if the output couldn't be written.
 
@@ -45,14 +45,20 @@ With no file, or with `-`, it reads standard input. It exits with 0 for an answe
 
 - `tilt` is from vertical: 40 overhangs, 90 is a roof and -15 is a slab.
 - `turn` then swings the panel about the vertical line through its origin: 90 is the right wall of an inside corner, and -90 the left wall. Both angles are 0 if left out, and run from -360 to 360.
-- Lengths are centimeters, from -100000 to 100000, and may have decimals. Each hold is placed with floating-point arithmetic and rounded once, to a grid of 0.001 cm. All comparisons after that are exact.
+- Lengths are centimeters, from -100000 to 100000, and may have decimals. Each hold is placed with floating-point arithmetic and rounded once, to a grid of 0.001 cm. That changes a distance by less than 0.002 cm, and all comparisons after it are exact.
 - A name is one word, and `#` begins a comment.
 
 Time grows with the square of the number of holds: about 10 ms for 1,000, and a second for 10,000.
 
 ## What's proved
 
-For every route, once its holds are on the grid:
+For every file that's accepted, once its lines are split into words:
+
+- Each `hold` line gives one hold, with its name and its `single` mark, on the last panel above it. That panel has the X, Y, Z, tilt and turn that its line gives.
+- Each hold is at the grid point nearest to its place on the tilted and turned panel, give or take a hundred-thousandth of a step. This takes the library's sine and cosine as right.
+- The hands start and finish on the holds that are named, left hand first, and no two holds share a name.
+
+For every route, with its holds on the grid:
 
 - The moves lead from the start to the finish, one hand at a time, and every position fits the span.
 - No sequence of moves finishes with a smaller span, and none finishes with that span in fewer moves.
@@ -60,8 +66,21 @@ For every route, once its holds are on the grid:
 - A route is only called impossible if no span finishes it.
 - The widest stretch is the first position that takes the whole span.
 - Squared distances are exact, and a length is rounded up to the smallest whole number of grid steps that covers it.
-- The search always ends, and can't crash short of running out of memory.
+- The search always ends.
 
-Reading the file, placing holds on the grid, and writing the answer out as text are only tested. That a hold lands within the grid's bounds is checked as the program runs. The tests also compare the search and the printed moves with a slow, plain solver.
+For the command:
 
-The rules of climbing that the proofs use are at the end of src/route.stet, and the main claims are on `solve` in src/solution.stet.
+- It solves the route in the text that it read, and reports on that solution.
+- It exits with 1 exactly when the route is impossible, with 2 if it finds a mistake in the route's lines, and with 0 only after printing the help or the whole report.
+- Parsing, searching and wording the report can't crash, short of running out of memory or failing one check that's made as the program runs: that a sine or a cosine is between -1 and 1.
+
+These are only tested:
+
+- Reading the input's bytes, and splitting them into lines, words and comments.
+- That a good file is accepted, and that a bad one is refused with the right message. The proofs only say what an accepted file means.
+- The report's text, including its numbers and which hand it says moves.
+- Which of several equally short sequences is shown, and which way a hold goes that's halfway between grid points.
+
+The tests run random walls through the whole command. They compare each hold with a model of the rotations that has no sine or cosine (src/space.tests), and every word of the report with a slow, plain solver (src/model.tests).
+
+The proofs rest on definitions of what the lines mean (src/proofs/route_file.stet), where a hold is (the end of src/panel.stet) and the rules of climbing (the end of src/route.stet). The main claims are on `read_lines`, `Panel.locate`, `solve` and `main`.
