@@ -77,6 +77,15 @@ test "bad input exits with 2" with scenarios {
   })
 }
 
+// An editor shows `hold middle` on a line of its own, and with that hold the span is 100 cm.
+test "a comment can't swallow the line after a lone CR" with scenarios {
+  text = "panel p at 0 0 0\nhold low 0 0 # jug\rhold middle 0 100\nhold top 0 200\n"
+  with_tool(() => {
+    expect run_command("", input: text + "start low low\nfinish top top\n")
+      == refusal(2, "line 2: a line has to end with LF or CR LF, but found U+000D")
+  })
+}
+
 test "a wrong command line exits with 2, and prints no answer" with scenarios {
   with_tool(() => {
     for arguments in ["--wide in", "in in"] {
