@@ -79,6 +79,31 @@ test "a byte-order mark, CR LF and tabs are accepted" {
     == parse(corner).holds
 }
 
+// Unicode says that each of these ends a line, and some editor or terminal shows it that way.
+const line_breaks = "\n\u{b}\u{c}\r\u{85}\u{2028}\u{2029}"
+
+test "however a line ends, the wall is read as it's shown or else refused" (seed: u64, place: u8) {
+  wall = walls.draw(seed)
+  lines = wall.text.lines()
+  number = 1 + Int(place) % (lines.size - 1)
+  (above, below) = (lines[..number].join("\n"), lines[number..].join("\n"))
+  for ending in line_breaks.chars {
+    for comment in ["", " # a note"] {
+      read = parse("{above}{comment}{ending}{below}") catch mistake {
+        expect ending != '\n' and mistake.line_number == number
+        continue
+      }
+
+      wall.expect_read_as(read)
+    }
+  }
+}
+
+test "a comment may have anything in it but a line break" (note: Text) {
+  if note.chars.any(char => line_breaks.chars.has(char)) { return }
+  expect parse(corner.replace("the right wall", note)).holds == parse(corner).holds
+}
+
 test "a line of the wrong shape is refused" {
   expect mistake_in_line("foot b 0 0")
     == "3: expected panel, hold, start or finish, but found 'foot'"
