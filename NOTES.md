@@ -21,4 +21,5 @@
 - A hold that's exactly halfway between grid points goes away from zero. A float can't hold most such numbers exactly, so they may go either way: 0.5005 becomes 0.500.
 - Two holds at one grid point are still two holds, so a hand on each isn't a match.
 - No two holds share a name, even on different panels, and nor do two panels. Case matters, and a name can't have control characters.
+- Lines end with LF or CR LF. Any other line break with text on both sides, such as a lone CR or U+2028, is a mistake, even in a comment.
 - There's exactly one start line and one finish line, anywhere in the file. Only the first mistake that's found is reported.

@@ -1,4 +1,5 @@
 // Reads the text that describes a wall and its route. README.md gives the format.
+import unicode
 import ./panel { Centimeters, Degrees, Panel }
 import ./route { Hold, Position, Route }
 
@@ -29,7 +30,23 @@ type Draft {
 pub fn parse(text: Str) -> Route {
   claim never panics except [panel.Angle.new]
 
-  read_lines(text.trim_prefix("\u{feff}").lines().map(line => line.cut('#').0.words().list()))
+  lines = text.trim_prefix("\u{feff}").lines()
+  for index, line in lines { check_is_one_line(index + 1, line) }
+  read_lines(lines.map(line => line.cut('#').0.words().list()))
+}
+
+// Some editors start a new line at these characters, and others don't. So there's no telling
+// whether what follows one was meant as part of a comment, or as a hold.
+fn check_is_one_line(line_number: Size, line: Str) {
+  for char in unicode.trim(line).chars {
+    if char is '\u{b}' | '\u{c}' | '\r' | '\u{85}' | '\u{2028}' | '\u{2029}' {
+      code = Int(char).hex(4).upper_ascii()
+      fail Mistake {
+        line_number,
+        message: "a line has to end with LF or CR LF, but found U+{code}",
+      }
+    }
+  }
 }
 
 // Takes the words of each line, without its comment.

@@ -79,6 +79,16 @@ test "a byte-order mark, CR LF and tabs are accepted" {
     == parse(corner).holds
 }
 
+test "a file whose lines all end with a lone CR is refused for that" {
+  expect mistake_in(corner.replace("\n", "\r"))
+    == "1: a line has to end with LF or CR LF, but found U+000D"
+}
+
+test "a stray break with no text before or after it is only white space" {
+  expect parse(corner.replace("\n", each("\r\r\n", "\n\r", "\n\u{c}\n"))).holds
+    == parse(corner).holds
+}
+
 // Unicode says that each of these ends a line, and some editor or terminal shows it that way.
 const line_breaks = "\n\u{b}\u{c}\r\u{85}\u{2028}\u{2029}"
 
