@@ -22,4 +22,8 @@ if [ -w /dev/full ]; then
   code=0
   "$PROGRAM" route > /dev/full 2> err || code=$?
   expect_exit 3
+
+  code=0
+  "$PROGRAM" --help > /dev/full 2> err || code=$?
+  expect_exit 3
 fi
