@@ -4,6 +4,7 @@
 import cli
 import io
 import system
+import tasks
 import ./report
 import ./route_file
 import ./solution
@@ -55,6 +56,11 @@ fn main() -> u8 {
   claim if result == 0 {
     cli.report called or any report.describe(_, _) returned text { io.printed() == text.bytes }
   }
+
+  // Main chooses every exit code, and it's 3 exactly when output was lost.
+  claim tasks.Exit.quit never called
+  claim if result == 0 { io.with_stdout returned _ }
+  claim (result == 3) == (io.with_stdout failed _)
 
   options = cli.read<Options>("reach") catch e { return cli.report(e) }
   input = read_input(options.file) catch e { return stop(:bad_input, "{e}") }
