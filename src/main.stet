@@ -22,7 +22,7 @@ data Options { file: cli.FileOrDash? }
 Options is cli.Cli { file as "FILE" }
 
 table Exit    | code: u8 {
-  solved      | 0
+  answered    | 0
   impossible  | 1
   bad_input   | 2
   output_lost | 3
@@ -34,6 +34,16 @@ fn read_input(file: cli.FileOrDash?) -> List<u8> { io.reader_or_stdin(file?.path
 fn stop(exit: Exit, message: Str) -> u8 {
   io.report(exit.code, "reach: {system.unquoted_line(message)}")
 }
+
+fn print_answer(text: Str) -> u8 {
+  io.with_stdout(print => print(text)) catch e {
+    return stop(:output_lost, "the output is incomplete: {e.text()}")
+  }
+
+  Exit.answered.code
+}
+
+fn help_text(request: cli.Error) -> Text { request.help.map(line => "{line}\n").join("") }
 
 fn main() -> u8 {
   // What's solved is the route in the whole input, and what's reported is that route's solution.
@@ -54,7 +64,8 @@ fn main() -> u8 {
   claim if solution.solve returned none { result == 1 }
   claim if route_file.parse failed _ { result == 2 }
   claim if result == 0 {
-    cli.report called or any report.describe(_, _) returned text { io.printed() == text.bytes }
+    (any help_text(_) returned text { io.printed() == text.bytes })
+      or any report.describe(_, _) returned text { io.printed() == text.bytes }
   }
 
   // Main chooses every exit code, and it's 3 exactly when output was lost.
@@ -62,7 +73,10 @@ fn main() -> u8 {
   claim if result == 0 { io.with_stdout returned _ }
   claim (result == 3) == (io.with_stdout failed _)
 
-  options = cli.read<Options>("reach") catch e { return cli.report(e) }
+  options = cli.read<Options>("reach", prints_help: false) catch e {
+    return if e.reason is :help { print_answer(help_text(e)) } else { cli.report(e) }
+  }
+
   input = read_input(options.file) catch e { return stop(:bad_input, "{e}") }
   text = input.utf8() else return stop(:bad_input, "the input isn't UTF-8 text")
   route = route_file.parse(text) catch mistake {
@@ -71,9 +85,5 @@ fn main() -> u8 {
   }
 
   found = solution.solve(route) else return stop(:impossible, "no arm span can finish this route")
-  io.with_stdout(print => print(report.describe(route, found))) catch e {
-    return stop(:output_lost, "the output is incomplete: {e.text()}")
-  }
-
-  Exit.solved.code
+  print_answer(report.describe(route, found))
 }
