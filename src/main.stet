@@ -59,18 +59,32 @@ fn main() -> u8 {
     any solution.solve(solved) returned answer { identical(solved, route) and answer == found }
   }
 
-  // Exit code 1 means impossible, and 0 means that the help or the whole report was printed.
-  claim if result == 1 { solution.solve returned none }
-  claim if solution.solve returned none { result == 1 }
-  claim if route_file.parse failed _ { result == 2 }
+  // Main chooses every exit code, from these four.
+  claim tasks.Exit.quit never called
+  claim result <= 3
+
+  // 0 means that the help or the whole report was printed.
+  claim before help_text(request) { request.reason is :help }
+  claim if result == 0 { io.with_stdout returned _ }
   claim if result == 0 {
     (any help_text(_) returned text { io.printed() == text.bytes })
       or any report.describe(_, _) returned text { io.printed() == text.bytes }
   }
 
-  // Main chooses every exit code, and it's 3 exactly when output was lost.
-  claim tasks.Exit.quit never called
-  claim if result == 0 { io.with_stdout returned _ }
+  // 1 means impossible.
+  claim if result == 1 { solution.solve returned none }
+  claim if solution.solve returned none { result == 1 }
+
+  // 2 means a mistake in the command line or the input, so a route that's read is never refused.
+  claim if route_file.parse failed _ { result == 2 }
+  claim if result == 2 {
+    cli.read failed _
+      or read_input failed _
+      or (any read_input(_) returned input { input.utf8() is none })
+      or route_file.parse failed _
+  }
+
+  // 3 means that output was lost.
   claim (result == 3) == (io.with_stdout failed _)
 
   options = cli.read<Options>("reach", prints_help: false) catch e {
