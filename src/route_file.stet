@@ -29,6 +29,9 @@ type Draft {
 
 pub fn parse(text: Str) -> Route {
   claim never panics except [panel.Angle.new]
+  claim if succeeds {
+    any read_lines(_) returned read { identical(read, result) }
+  }
 
   lines = text.trim_prefix("\u{feff}").lines()
   for index, line in lines { check_is_one_line(index + 1, line) }
@@ -51,6 +54,11 @@ fn check_is_one_line(line_number: Size, line: Str) {
 
 // Takes the words of each line, without its comment.
 fn read_lines(lines: [List<Str>]) -> Route {
+  // No line or word is passed over, so a misspelled one can't quietly change the wall.
+  claim if succeeds {
+    every words in lines { is_in_format(words) }
+  }
+
   // Each hold line gives one hold, in order, placed on the last panel above it.
   claim if succeeds { lists_holds(lines, lines.size, result.holds) }
 
@@ -63,6 +71,7 @@ fn read_lines(lines: [List<Str>]) -> Route {
 
   var draft = Draft {}
   for index, words in lines {
+    invariant every done in 0..index { is_in_format(lines[done]) }
     invariant lists_holds(lines, index, draft.holds)
     invariant is_panel_of(panel_above(lines, index), draft.current_panel)
     invariant gives_hands(lines, index, "start", draft.start)

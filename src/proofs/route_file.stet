@@ -3,6 +3,20 @@ part of route_file
 
 spec fn begins_with(words: [Str], keyword: Str) -> Bool { words.size > 0 and words[0] == keyword }
 
+// The line is blank, or has one of the forms in README.md.
+spec fn is_in_format(words: [Str]) -> Bool {
+  match words {
+    [] => true
+    ["panel", _, "at", _, _, _] => true
+    ["panel", _, "at", _, _, _, "tilt" | "turn", _] => true
+    ["panel", _, "at", _, _, _, "tilt", _, "turn", _] => true
+    ["panel", _, "at", _, _, _, "turn", _, "tilt", _] => true
+    ["hold", _, _, _] | ["hold", _, _, _, "single"] => true
+    ["start" | "finish", _, _] => true
+    else => false
+  }
+}
+
 // A proof's strings have no limit on their size, and real ones do.
 spec fn number_in(word: Str) -> F64? {
   if word.size <= Size.max_items() { word.to_float() } else { none }
