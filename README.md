@@ -23,7 +23,7 @@ That prints:
 
 Lengths are printed rounded up, so the span is never too short for the holds as they lie on the grid. Of the sequences that fit the exact span, it shows one with the fewest moves.
 
-With no file, or with `-`, it reads standard input. It exits with 0 for an answer, 1 if no span can finish the route, 2 for a mistake in the input or the command line, and 3 if the output couldn't be written.
+With no file, or with `-`, it reads standard input. It exits with 0 for an answer, 1 if no span can finish the route, 2 for a mistake in the input or the command line, and 3 if the output couldn't be written. A closed pipe, as with `| head`, ends it quietly with 141.
 
 ## Describing a route
 
@@ -54,8 +54,9 @@ Time grows with the square of the number of holds: about 10 ms for 1,000, and a 
 
 For every file that's accepted, once its lines are split into words:
 
+- Every line is blank or has one of the four forms above, so no misspelled word is passed over.
 - Each `hold` line gives one hold, with its name and its `single` mark, on the last panel above it. That panel has the X, Y, Z, tilt and turn that its line gives.
-- Each hold is at the grid point nearest to its place on the tilted and turned panel, give or take a hundred-thousandth of a step. This takes the library's sine and cosine as right.
+- Each hold is at the grid point nearest to its place on the tilted and turned panel, give or take a hundred-thousandth of a step. This takes the library's sine and cosine, and its reading of numbers, as right.
 - The hands start and finish on the holds that are named, left hand first, and no two holds share a name.
 
 For every route, with its holds on the grid:
@@ -71,14 +72,16 @@ For every route, with its holds on the grid:
 For the command:
 
 - It solves the route in the text that it read, and reports on that solution.
-- It exits with 1 exactly when the route is impossible, with 2 if it finds a mistake in the route's lines, and with 0 only after printing the help or the whole report.
+- Once a route is accepted, it exits with 1 exactly when that route is impossible. It exits with 0 only after printing the help or the whole report, and with 3 exactly when printing fails.
+- It exits with 2 if it finds a mistake in the route's lines, and otherwise only for a wrong command line, or input that can't be read as UTF-8 text.
 - Parsing, searching and wording the report can't crash, short of running out of memory or failing one check that's made as the program runs: that a sine or a cosine is between -1 and 1.
 
 These are only tested:
 
-- Reading the input's bytes, and splitting them into lines, words and comments.
-- That a good file is accepted, and that a bad one is refused with the right message. The proofs only say what an accepted file means.
-- The report's text, including its numbers and which hand it says moves.
+- Reading the input's bytes, and splitting them into lines, words and comments, which includes refusing a line break that isn't LF or CR LF.
+- That a good file is accepted, and that a bad one gets the right message. The proofs only say what an accepted file looks like, and what it means.
+- That two panels can't share a name, and that a name can't have control characters.
+- The help's text, and the report's, including its numbers and which hand it says moves.
 - Which of several equally short sequences is shown, and which way a hold goes that's halfway between grid points.
 
 The tests run random walls through the whole command. They compare each hold with a model of the rotations that has no sine or cosine (src/space.tests), and every word of the report with a slow, plain solver (src/model.tests).
