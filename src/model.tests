@@ -87,3 +87,25 @@ pub fn is_climb(route: Route, positions: [Position], span: Int) -> Bool {
     and positions.last() == route.finish
     and positions.all(position => fits(route, position, span))
 }
+
+// Every position that one hand's move leads to, whether or not it's allowed.
+fn neighbors(route: Route, from: Position) -> List<Position> {
+  List
+    .filled_by(route.holds.size, hold => hold)
+    .flat_map(hold => [at(hold, from.right), at(from.left, hold)])
+    .filter(next => next != from)
+}
+
+// The holds that aren't in any position that a climber with this squared span can get to.
+pub fn out_of_reach(route: Route, span: Int) -> List<Size> {
+  var reached = List<Position>(), waiting: List<Position> = [route.start]
+  while waiting.pop() is some(position) {
+    if reached.has(position) or not fits(route, position, span) { continue }
+    reached.push(position)
+    waiting.append(neighbors(route, position))
+  }
+
+  List
+    .filled_by(route.holds.size, hold => Size(hold))
+    .filter(hold => reached.all(position => position.left != hold and position.right != hold))
+}
