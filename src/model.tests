@@ -109,3 +109,40 @@ pub fn out_of_reach(route: Route, span: Int) -> List<Size> {
     .filled_by(route.holds.size, hold => Size(hold))
     .filter(hold => reached.all(position => position.left != hold and position.right != hold))
 }
+
+// A length as it's printed, in grid steps, by a plain binary search.
+pub fn rounded_up(squared: Int) -> Int {
+  var low = 0, high = 2_000_000_000
+  while low < high {
+    middle = (low + high) / 2
+    if middle * middle >= squared { high = middle } else { low = middle + 1 }
+  }
+
+  low
+}
+
+// Here and below, the span is in grid steps, and isn't squared.
+pub fn excess(route: Route, position: Position, span: Int) -> Int {
+  stretch = width(route, position)
+  if stretch > span * span { rounded_up(stretch) - span } else { 0 }
+}
+
+pub fn total_excess(route: Route, positions: [Position], span: Int) -> Int {
+  positions.sum(position => excess(route, position, span))
+}
+
+// The least excess of any climb that fits the squared limit, and the fewest moves that have it. It
+// goes on from a position again whenever it finds a better way there.
+pub fn least_excess(route: Route, span: Int, limit: Int) -> (Int, Int)? {
+  var best = Map<Position, (Int, Int)>(), queue = Deque<(Position, Int, Int)>()
+  queue.push_back((route.start, 0, 0))
+  while queue.pop_front() is some((position, before, moves)) {
+    if not fits(route, position, limit) { continue }
+    total = before + excess(route, position, span)
+    if best.get(position) is some(known) and known <= (total, moves) { continue }
+    best[position] = (total, moves)
+    for next in neighbors(route, position) { queue.push_back((next, total, moves + 1)) }
+  }
+
+  best.get(route.finish)
+}

@@ -3,16 +3,9 @@
 import ./model
 import ./route { Position, Route }
 
-// The squared length in centimeters, rounded up to three decimals by a plain binary search.
-fn length(squared: Int) -> Text {
-  var low = 0, high = 2_000_000_000
-  while low < high {
-    middle = (low + high) / 2
-    if middle * middle >= squared { high = middle } else { low = middle + 1 }
-  }
+fn centimeters(steps: Int) -> Text { "{steps / 1000}.{(steps % 1000).zero_pad(3)}" }
 
-  "{low / 1000}.{(low % 1000).zero_pad(3)}"
-}
+fn length(squared: Int) -> Text { centimeters(model.rounded_up(squared)) }
 
 fn square(squared: Int) -> Text {
   var text = "{squared / 1_000_000}.{(squared % 1_000_000).zero_pad(6)}"
