@@ -7,7 +7,7 @@ import ./span
 pub data Solution {
   span: Squared,
   positions: List<Position>,  // From the start to the finish.
-  widest: Size,               // The index of the first position that takes the whole span.
+  widest: Size,               // The index of the first position that no other is wider than.
 }
 
 // Returns none if no span finishes the route.
