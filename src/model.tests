@@ -76,6 +76,13 @@ pub fn smallest_span(route: Route) -> Int? {
   none
 }
 
+// The same for a wall of any size, where it tries the distance between every two holds.
+pub fn smallest_stretch_that_finishes(route: Route) -> Int? {
+  holds = List.filled_by(route.holds.size, hold => hold)
+  stretches = holds.flat_map(left => holds.map(right => width(route, at(left, right)))).sorted()
+  stretches.first_where(stretch => fewest_moves(route, stretch) is not none)
+}
+
 pub fn is_climb(route: Route, positions: [Position], span: Int) -> Bool {
   for i in 1..positions.size {
     left_moved = positions[i].left != positions[i - 1].left

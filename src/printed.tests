@@ -19,21 +19,57 @@ fn position_in(row: Str) -> Position {
   model.at(holds[0], holds[1])
 }
 
+fn single_spaced_lines(report: Str) -> List<Text> {
+  report.lines().map(line => line.words().list().join(" "))
+}
+
 pub fn expect_right(route: Route, report: Str) {
-  lines = report.lines().map(line => line.words().list().join(" "))
+  lines = single_spaced_lines(report)
   positions = lines[6..].map(row => position_in(row))
-  widths = positions.map(position => model.width(route, position))
-  span = widths.max() else panic("the table has the start")
+  span = positions.map(position => model.width(route, position)).max()
+    else panic("the table has the start")
   expect model.is_climb(route, positions, span)
   expect model.fewest_moves(route, span) == positions.size - 1
   expect model.fewest_moves(route, span - 1) is none
+  expect_describes(route, span, positions, none, lines)
+}
 
-  widest = widths.find(span) else panic("the widest is one of them")
+// The same, for a climber with this span in grid steps.
+pub fn expect_right_for(route: Route, span: Int, report: Str) {
+  var lines = single_spaced_lines(report)
+  first = lines.remove(0)
+  names = model.out_of_reach(route, span * span).map(hold => "h{hold}")
+  if names.size > 0 { expect lines.remove(0) == "Out of reach: {names.join(" ")}" }
+
+  positions = lines[6..].map(row => position_in(row))
+  smallest = model.smallest_stretch_that_finishes(route) else panic("the route has a report")
+  if model.fewest_moves(route, span * span) is some(moves) {
+    expect model.is_climb(route, positions, span * span) and positions.size - 1 == moves
+    spare = centimeters(span - model.rounded_up(smallest))
+    expect first == "A span of {centimeters(span)} cm finishes, with {spare} cm to spare."
+  } else {
+    total = model.total_excess(route, positions, span)
+    expect model.is_climb(route, positions, smallest)
+    expect model.least_excess(route, span, smallest) == (total, positions.size - 1)
+    count = positions.count(position => not model.fits(route, position, span * span))
+    noun = if count == 1 { "stretch is" } else { "stretches are" }
+    ending = "{count} {noun} too wide, by {centimeters(total)} cm in all."
+    expect first == "A span of {centimeters(span)} cm can't finish: {ending}"
+  }
+
+  expect_describes(route, smallest, positions, span, lines)
+}
+
+// Checks the lines from the minimum span on.
+fn expect_describes(route: Route, smallest: Int, positions: [Position], span: Int?, lines: [Text]) {
+  widths = positions.map(position => model.width(route, position))
+  most = widths.max() else panic("the table has the start")
+  widest = widths.find(most) else panic("the widest is one of them")
   moment = if widest == 0 { "at the start" } else { "after move {widest}" }
   (left, right) = (route.holds[positions[widest].left], route.holds[positions[widest].right])
   expect lines[..6] == [
-    "Minimum arm span: {length(span)} cm (exactly the square root of {square(span)})",
-    "Widest stretch: {length(span)} cm, {moment}",
+    "Minimum arm span: {length(smallest)} cm (exactly the square root of {square(smallest)})",
+    "Widest stretch: {length(most)} cm, {moment}",
     "left hand on {left.name} (panel {left.panel})",
     "right hand on {right.name} (panel {right.panel})",
     "",
@@ -49,7 +85,15 @@ pub fn expect_right(route: Route, report: Str) {
       "{i} right"
     }
 
-    mark = if i == widest { " <- widest" } else { "" }
+    mark = if span is some(steps) and widths[i] > steps * steps {
+      excess = centimeters(model.excess(route, position, steps))
+      if i == widest { " <- widest, too wide by {excess}" } else { " <- too wide by {excess}" }
+    } else if i == widest {
+      " <- widest"
+    } else {
+      ""
+    }
+
     expect lines[6 + i] == "{move} h{position.left} h{position.right} {length(widths[i])}{mark}"
   }
 }

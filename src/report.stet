@@ -1,14 +1,41 @@
-// Words a solution for the route setter.
+// Words a solution, or one climber's verdict, for the route setter.
 import unicode
+import ./climber { Climber }
 import ./grid { Squared }
 import ./route { Hold, Position, Route, is_legal }
 import ./solution { Solution }
+import ./verdict { Outcome, Verdict }
 
-// One unit of these is a grid step, and a square grid step.
-type Centimeters = Decimal(3)
+// One unit of this is a square grid step.
 type SquareCentimeters = Decimal(6)
 
-pub fn describe(route: Route, found: Solution) -> Text {
+pub fn describe_verdict(route: Route, found: Verdict) -> Text {
+  proved require found.shown.widest < found.shown.positions.size
+  proved require every position in found.shown.positions { is_legal(route.holds, position) }
+  proved require every hold in found.out_of_reach { hold < route.holds.size }
+  claim never panics
+
+  var text = "A span of {centimeters(found.climber.span)} cm {outcome_phrase(found.outcome)}.\n"
+  if not found.out_of_reach.is_empty() {
+    names = found.out_of_reach.map(hold => route.holds[hold].name)
+    text.add("Out of reach: {names.join(" ")}\n")
+  }
+
+  text + describe(route, found.shown, found.climber)
+}
+
+fn outcome_phrase(outcome: Outcome) -> Text {
+  match outcome {
+    :finishes(spare) => "finishes, with {centimeters(spare)} cm to spare"
+    :falls_short(too_wide, excess) => {
+      stretches = if too_wide == 1 { "1 stretch is" } else { "{too_wide} stretches are" }
+      "can't finish: {stretches} too wide, by {centimeters(excess)} cm in all"
+    }
+  }
+}
+
+// With a climber, it also marks the positions that are too wide for them.
+pub fn describe(route: Route, found: Solution, climber: Climber? = none) -> Text {
   proved require found.widest < found.positions.size
   proved require every position in found.positions { is_legal(route.holds, position) }
   claim never panics
@@ -22,11 +49,11 @@ pub fn describe(route: Route, found: Solution) -> Text {
       left hand on {hold_and_panel(route.holds[widest.left])}
       right hand on {hold_and_panel(route.holds[widest.right])}
 
-    {move_table(route, found)}
+    {move_table(route, found, climber)}
     """
 }
 
-fn move_table(route: Route, found: Solution) -> Text {
+fn move_table(route: Route, found: Solution, climber: Climber?) -> Text {
   var rows: List<List<Text>> = [["Move", "Hand", "Left", "Right", "Stretch (cm)"]]
   for number, position in found.positions {
     var row: List<Text> = [
@@ -36,7 +63,13 @@ fn move_table(route: Route, found: Solution) -> Text {
       route.holds[position.right].name,
       length(route.stretch(position)),
     ]
-    if number == found.widest { row.push("<- widest") }
+    var marks = List<Text>()
+    if number == found.widest { marks.push("widest") }
+    if climber?.excess(route.stretch(position)) is some(excess) and excess > 0 {
+      marks.push("too wide by {centimeters(excess)}")
+    }
+
+    if not marks.is_empty() { row.push("<- {marks.join(", ")}") }
     rows.push(row)
   }
 
@@ -49,4 +82,9 @@ fn moved_hand(from: Position, to: Position) -> Text {
 
 fn hold_and_panel(hold: Hold) -> Text { "{hold.name} (panel {hold.panel})" }
 
-fn length(squared: Squared) -> Text { Centimeters.units(grid.steps_to_cover(squared)).text() }
+fn length(squared: Squared) -> Text { centimeters(grid.steps_to_cover(squared)) }
+
+// A total excess may be too large for a Decimal.
+fn centimeters(steps: i128) -> Text {
+  "{steps / grid.steps_per_cm}.{Int(steps % grid.steps_per_cm).zero_pad(3)}"
+}

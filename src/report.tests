@@ -75,6 +75,14 @@ test "every word of the report is right, where many stretches tie" (sketch: Sket
   printed.expect_right(drawn, describe(drawn, solution.solve(drawn) else return))
 }
 
+type Span = Int where 0 <= it <= 7
+
+test "every word for one climber is right, where many stretches tie" (sketch: Sketch, span: Span) {
+  drawn = sketch.route() else return
+  found = verdict.check(drawn, Climber { span }) else return
+  printed.expect_right_for(drawn, span, describe_verdict(drawn, found))
+}
+
 // As floats, the reaches from a to these two holds would be equal.
 test "a close call is decided exactly, across the largest wall" {
   text = """
