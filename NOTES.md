@@ -23,6 +23,7 @@ None.
 - A start or a finish that matches on a single-hand hold is a mistake in the input (exit code 2), and not an impossible route.
 - The start and the finish count as stretches. A route that starts at its finish has no moves, and needs the span of that one position.
 - Among equally good sequences, the order of the holds in the file decides, so a file and a span always give the same answer.
+- Giving `--span` twice is a mistake in the command line.
 - A climber may go on past the finish, so a hold beyond it can be in reach.
 - A panel has no edges, and blocks nothing: a hold may be anywhere on its plane, and a reach may pass through it.
 - A hold that's halfway between grid points may go either way: 0.0625 becomes 0.063, and 0.5005 becomes 0.500. So one spot can land on either of two neighboring points, depending on the panel that it's measured from.

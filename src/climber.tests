@@ -8,3 +8,20 @@ test "the longest span tells apart squares that a float can't" {
   expect climber.excess(1_000_000_000_000_000_000) == 0
   expect climber.excess(1_000_000_000_000_000_001) == 1
 }
+
+test "a span is digits, and perhaps a point and one to three more" {
+  (text, span) = each(
+    ("0", 0),
+    ("110", 110_000),
+    ("99.5", 99_500),
+    ("99.05", 99_050),
+    ("0.001", 1),
+    ("0000000000000000000000007.250", 7250),
+    ("1000000.000", 1_000_000_000),
+  )
+  expect Climber.read(text) == Climber { span }
+}
+
+test "a span reads back as it's printed" (climber: Climber) {
+  expect Climber.read("{climber}") == climber
+}

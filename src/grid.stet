@@ -42,3 +42,10 @@ pub fn steps_to_cover(squared: Squared) -> Size {
   root = squared.isqrt()
   if root * root == squared { root } else { root + 1 }
 }
+
+// Writes a number of grid steps as centimeters. A sum of lengths may be too large for a Decimal.
+pub fn centimeters(steps: i128) -> Text {
+  require steps >= 0
+
+  "{steps / steps_per_cm}.{Int(steps % steps_per_cm).zero_pad(3)}"
+}

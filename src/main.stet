@@ -1,13 +1,16 @@
-// reach [FILE]
+// reach [--span CM] [FILE]
 //
 // Reads a climbing route, and prints the smallest arm span that finishes it, with the moves.
+// With a span, it also says whether that climber finishes.
 import cli
 import io
 import system
 import tasks
+import ./climber { Climber }
 import ./report
 import ./route_file
 import ./solution
+import ./verdict
 
 // Finds the smallest arm span that finishes a climbing route, and the moves to do it.
 //
@@ -17,15 +20,25 @@ import ./solution
 //     hold NAME ACROSS UP [single]
 //     start LEFT_HOLD RIGHT_HOLD
 //     finish LEFT_HOLD RIGHT_HOLD
-data Options { file: cli.FileOrDash? }
+//
+// With --span, it says whether a climber with that arm span finishes, names the holds out of their
+// reach, and marks each stretch that's too wide.
+//
+// It exits with 0 for an answer, 1 if no span finishes the route, 2 for a mistake in the input or
+// the command line, 3 if output was lost, and 4 if the climber in --span can't finish.
+data Options {
+  file: cli.FileOrDash?,
+  climber: Climber?,  // the climber's arm span, from 0 to 1000000, with up to three decimals
+}
 
-Options is cli.Cli { file as "FILE" }
+Options is cli.Cli { file as "FILE", climber as "--span CM" }
 
 table Exit    | code: u8 {
   answered    | 0
   impossible  | 1
   bad_input   | 2
   output_lost | 3
+  falls_short | 4
 }
 
 fn read_input(file: cli.FileOrDash?) -> List<u8> { io.reader_or_stdin(file?.path()).read_all() }
@@ -35,12 +48,14 @@ fn stop(exit: Exit, message: Str) -> u8 {
   io.report(exit.code, "reach: {system.unquoted_line(message)}")
 }
 
-fn print_answer(text: Str) -> u8 {
+fn stop_as_impossible() -> u8 { stop(:impossible, "no arm span can finish this route") }
+
+fn print_answer(exit: Exit, text: Str) -> u8 {
   io.with_stdout(print => print(text)) catch e {
     return stop(:output_lost, "the output is incomplete: {e.text()}")
   }
 
-  Exit.answered.code
+  exit.code
 }
 
 fn help_text(request: cli.Error) -> Text { request.help.map(line => "{line}\n").join("") }
@@ -59,9 +74,9 @@ fn main() -> u8 {
     any solution.solve(solved) returned answer { identical(solved, route) and answer == found }
   }
 
-  // Main chooses every exit code, from these four.
+  // Main chooses every exit code, from these five.
   claim tasks.Exit.quit never called
-  claim result <= 3
+  claim result <= 4
 
   // 0 means that the help or the whole report was printed.
   claim before help_text(request) { request.reason is :help }
@@ -87,8 +102,8 @@ fn main() -> u8 {
   // 3 means that output was lost.
   claim (result == 3) == (io.with_stdout failed _)
 
-  options = cli.read<Options>("reach", prints_help: false) catch e {
-    return if e.reason is :help { print_answer(help_text(e)) } else { cli.report(e) }
+  options = cli.read<Options>("reach", reject_repeats: true, prints_help: false) catch e {
+    return if e.reason is :help { print_answer(:answered, help_text(e)) } else { cli.report(e) }
   }
 
   input = read_input(options.file) catch e { return stop(:bad_input, "{e}") }
@@ -98,6 +113,16 @@ fn main() -> u8 {
     return stop(:bad_input, place + mistake.message)
   }
 
-  found = solution.solve(route) else return stop(:impossible, "no arm span can finish this route")
-  print_answer(report.describe(route, found))
+  if options.climber is some(climber) {
+    found = verdict.check(route, climber) else return stop_as_impossible()
+    exit: Exit = match found.outcome {
+      :finishes(_) => :answered
+      :falls_short(_, _) => :falls_short
+    }
+
+    return print_answer(exit, report.describe_verdict(route, found))
+  }
+
+  found = solution.solve(route) else return stop_as_impossible()
+  print_answer(:answered, report.describe(route, found))
 }

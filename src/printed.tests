@@ -3,7 +3,7 @@
 import ./model
 import ./route { Position, Route }
 
-fn centimeters(steps: Int) -> Text { "{steps / 1000}.{(steps % 1000).zero_pad(3)}" }
+pub fn centimeters(steps: Int) -> Text { "{steps / 1000}.{(steps % 1000).zero_pad(3)}" }
 
 fn length(squared: Int) -> Text { centimeters(model.rounded_up(squared)) }
 

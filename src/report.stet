@@ -9,37 +9,41 @@ import ./verdict { Outcome, Verdict }
 // One unit of this is a square grid step.
 type SquareCentimeters = Decimal(6)
 
+pub fn describe(route: Route, found: Solution) -> Text {
+  proved require found.widest < found.positions.size
+  proved require every position in found.positions { is_legal(route.holds, position) }
+  claim never panics
+
+  describe_moves(route, found, none)
+}
+
 pub fn describe_verdict(route: Route, found: Verdict) -> Text {
   proved require found.shown.widest < found.shown.positions.size
   proved require every position in found.shown.positions { is_legal(route.holds, position) }
   proved require every hold in found.out_of_reach { hold < route.holds.size }
   claim never panics
 
-  var text = "A span of {centimeters(found.climber.span)} cm {outcome_phrase(found.outcome)}.\n"
+  var text = "A span of {found.climber} cm {outcome_phrase(found.outcome)}.\n"
   if not found.out_of_reach.is_empty() {
     names = found.out_of_reach.map(hold => route.holds[hold].name)
     text.add("Out of reach: {names.join(" ")}\n")
   }
 
-  text + describe(route, found.shown, found.climber)
+  text + describe_moves(route, found.shown, found.climber)
 }
 
 fn outcome_phrase(outcome: Outcome) -> Text {
   match outcome {
-    :finishes(spare) => "finishes, with {centimeters(spare)} cm to spare"
+    :finishes(spare) => "finishes, with {grid.centimeters(spare)} cm to spare"
     :falls_short(too_wide, excess) => {
       stretches = if too_wide == 1 { "1 stretch is" } else { "{too_wide} stretches are" }
-      "can't finish: {stretches} too wide, by {centimeters(excess)} cm in all"
+      "can't finish: {stretches} too wide, by {grid.centimeters(excess)} cm in all"
     }
   }
 }
 
 // With a climber, it also marks the positions that are too wide for them.
-pub fn describe(route: Route, found: Solution, climber: Climber? = none) -> Text {
-  proved require found.widest < found.positions.size
-  proved require every position in found.positions { is_legal(route.holds, position) }
-  claim never panics
-
+fn describe_moves(route: Route, found: Solution, climber: Climber?) -> Text {
   widest = found.positions[found.widest]
   moment = if found.widest == 0 { "at the start" } else { "after move {found.widest}" }
   square = SquareCentimeters.units(found.span).text().without_trailing_zeros()
@@ -66,7 +70,7 @@ fn move_table(route: Route, found: Solution, climber: Climber?) -> Text {
     var marks = List<Text>()
     if number == found.widest { marks.push("widest") }
     if climber?.excess(route.stretch(position)) is some(excess) and excess > 0 {
-      marks.push("too wide by {centimeters(excess)}")
+      marks.push("too wide by {grid.centimeters(excess)}")
     }
 
     if not marks.is_empty() { row.push("<- {marks.join(", ")}") }
@@ -82,9 +86,4 @@ fn moved_hand(from: Position, to: Position) -> Text {
 
 fn hold_and_panel(hold: Hold) -> Text { "{hold.name} (panel {hold.panel})" }
 
-fn length(squared: Squared) -> Text { centimeters(grid.steps_to_cover(squared)) }
-
-// A total excess may be too large for a Decimal.
-fn centimeters(steps: i128) -> Text {
-  "{steps / grid.steps_per_cm}.{Int(steps % grid.steps_per_cm).zero_pad(3)}"
-}
+fn length(squared: Squared) -> Text { grid.centimeters(grid.steps_to_cover(squared)) }
