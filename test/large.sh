@@ -20,3 +20,28 @@ END
 head -n 2 out | diff expected -
 tail -n 1 out | grep -Eq '^10000 +(left|right) +h9999 +h9999 +0\.000$'
 cat route | "$PROGRAM" | cmp out -
+
+# Runs the program with a span, and checks the exit code and the first line.
+expect_verdict() {
+  code=0
+  "$PROGRAM" --span "$1" route > out || code=$?
+  [ "$code" = "$2" ] || { echo "expected exit code $2, but got $code"; exit 1; }
+  echo "A span of $1 cm $3." > expected
+  head -n 1 out | diff expected -
+}
+
+expect_verdict 9.001 0 "finishes, with 0.000 cm to spare"
+expect_verdict 9.000 4 "can't finish: 1 stretch is too wide, by 0.001 cm in all"
+awk 'BEGIN { printf "Out of reach:"; for (i = 7000; i < 10000; i++) printf " h%d", i; print "" }' > expected
+sed -n 2p out | diff expected -
+
+# The last gap is so wide that any two rungs fit the minimum span, so the search weighs every pair.
+awk 'BEGIN {
+  print "panel wall at 0 0 0"
+  for (i = 0; i < 9999; i++) printf "hold h%d 0 %d\n", i, -i * 9
+  print "hold top 0 100000"
+  print "start h9998 h9998"
+  print "finish top top"
+}' > route
+
+expect_verdict 8.000 4 "can't finish: 9999 stretches are too wide, by 109990.000 cm in all"
