@@ -5,7 +5,9 @@
 // between a left grip and a right one. For n holds that's 2n nodes and n² links, where a graph of
 // positions would have n² nodes and n³ links.
 import ./grid { Squared }
-import ./route { Position, Route, is_legal, width }
+import ./route { Position, Route, Walk, can_hold, is_attempt, is_climb, is_legal, width }
+
+part proofs/grips
 
 // The left hand's grips come first, in the order of the holds, and then the right hand's.
 pub type Grip = Size
@@ -53,6 +55,10 @@ pub spec fn are_linked(route: Route, a: Int, b: Int) -> Bool {
 }
 
 pub spec fn link_width(route: Route, a: Int, b: Int) -> Int { width(route, pair(route, a, b)) }
+
+pub spec fn is_in_reach(route: Route, span: Int, a: Int, b: Int) -> Bool {
+  are_linked(route, a, b) and link_width(route, a, b) <= span
+}
 
 pub spec fn has_grip(route: Route, position: Position, grip: Int) -> Bool {
   grip == position.left and grip < route.holds.size or grip == route.holds.size + position.right

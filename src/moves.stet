@@ -1,6 +1,6 @@
 // Finds the shortest sequence of moves for a climber with a given span.
 import ./grid { Squared }
-import ./grips { Grip, are_linked, has_grip, link_width }
+import ./grips { Grip, has_grip, is_in_reach }
 import ./route { Position, Route, Walk, can_hold, is_attempt, is_climb }
 
 part proofs/moves

@@ -90,5 +90,18 @@ pub spec fn is_climb(route: Route, positions: [Position], span: Int) -> Bool {
   is_attempt(route, positions, span) and positions[positions.size - 1] == route.finish
 }
 
+// A climber with this squared span can get a hand on this hold, by some moves from the start.
+pub spec fn can_touch(route: Route, hold: Int, span: Int) -> Bool {
+  opaque
+  any walk: Walk {
+    is_attempt(route, walk.positions, span)
+      and has_hold(walk.positions[walk.positions.size - 1], hold)
+  }
+}
+
+pub spec fn has_hold(position: Position, hold: Int) -> Bool {
+  position.left == hold or position.right == hold
+}
+
 // A sequence of positions of any length, for claims about all of them.
 pub spec data Walk { positions: List<Position> }

@@ -1,7 +1,7 @@
 // Finds the smallest span that finishes a route.
 import ./grid { Squared }
-import ./grips { Grip, are_linked, has_grip, link_width }
-import ./route { Position, Route, Walk, can_hold, is_attempt, is_climb, width }
+import ./grips { Grip, are_linked, is_reachable, link_width }
+import ./route { Position, Route, Walk, is_attempt, is_climb, width }
 
 part proofs/span
 
@@ -32,7 +32,7 @@ pub fn smallest(route: Route) -> Squared? {
   needs[grips.left(route.start)] = route.stretch(route.start)
   needs[grips.right(route, route.start)] = route.stretch(route.start)
 
-  proof start_is_reachable(route)
+  proof grips.start_is_reachable(route)
   loop {
     // Each need is a span that gets to its grip, and no link from a settled grip can lower one.
     invariant are_enough(route, needs) and are_relaxed(route, needs, is_settled)
@@ -50,12 +50,12 @@ pub fn smallest(route: Route) -> Squared? {
     // Once the left hand is in place, one move of the right hand finishes the route.
     if grip == grips.left(route.finish) {
       span = max(needs[grip], route.stretch(route.finish))
-      proof move_other_hand(route, grip, needs[grip], route.finish, span)
+      proof grips.move_other_hand(route, grip, needs[grip], route.finish, span)
       return span
     }
 
     is_settled[grip] = true
-    proof partners_are_reachable(route, grip, needs[grip])
+    proof grips.partners_are_reachable(route, grip, needs[grip])
     reach_from(route, grip, edit needs)
   }
 }

@@ -1,10 +1,6 @@
 // Why the moves that the search finds are a climb, and why no climb has fewer.
 part of moves
 
-spec fn is_in_reach(route: Route, span: Int, a: Int, b: Int) -> Bool {
-  are_linked(route, a, b) and link_width(route, a, b) <= span
-}
-
 // The grip has a way, of at most this many moves.
 spec fn is_within(ways: [Way?], grip: Int, moves: Int) -> Bool {
   0 <= grip < ways.size and ways[grip] is some(way) and way.moves <= moves
