@@ -1,8 +1,10 @@
 // Finds the sequence of moves that overstretches a climber the least.
-import ./climber { Climber }
+import ./climber { Climber, excess_of, max_excess, total_excess }
 import ./grid { Squared }
-import ./grips { Grip }
-import ./route { Position, Route }
+import ./grips { Grip, has_grip, is_in_reach, link_width }
+import ./route { Position, Route, Walk, can_hold, is_attempt, is_climb, width }
+
+part proofs/excess
 
 // The excess of some positions, in grid steps, and the moves between them. Nothing limits the
 // number of holds, so the sum is wider than an Int.
@@ -19,6 +21,18 @@ fn Cost.is_below(self, other: Cost) -> Bool {
 // Returns the positions from the start to the finish, or none if no climb fits in the limit. Of
 // those that do, it has the least excess in all, and then the fewest moves.
 pub fn least(route: Route, climber: Climber, limit: Squared) -> List<Position>? {
+  claim terminates
+  claim never panics
+  claim if result is some(positions) { is_climb(route, positions, limit) }
+
+  // If there's any climb within the limit, it finds one that's no worse.
+  claim every walk: Walk {
+    if is_climb(route, walk.positions, limit) {
+      result is some(positions) and is_no_worse(route, climber, positions, walk.positions)
+    }
+  }
+
+  proof start_counts(route, climber, limit)
   if route.stretch(route.start) > limit or route.stretch(route.finish) > limit { return none }
   if route.start == route.finish { return [route.start] }
 
@@ -31,9 +45,27 @@ pub fn least(route: Route, climber: Climber, limit: Squared) -> List<Position>? 
   }
 
   loop {
+    // Each way leads to the finish, and no link from a settled grip can make one cheaper.
+    invariant are_sound(route, climber, limit, ways, is_settled)
+    invariant are_relaxed(route, climber, limit, ways, is_settled)
+    invariant are_in_order(ways, is_settled)
+      and are_bounded(ways, is_settled.count(settled => settled))
+    invariant not is_settled[route.start.left]
+      and not is_settled[route.holds.size + route.start.right]
+    decreases is_settled.count(settled => not settled)
+
+    proof no_climb_undercuts(route, climber, limit, ways, is_settled)
     (grip, cost) = try cheapest_unsettled(ways, is_settled)
     if grip == grips.left(route.start) or grip == grips.right(route, route.start) {
-      return follow(route, ways, grip, cost.moves)
+      return follow(
+        route,
+        proof_only(climber),
+        proof_only(limit),
+        ways,
+        proof_only(is_settled),
+        grip,
+        cost.moves,
+      )
     }
 
     is_settled[grip] = true
@@ -44,9 +76,12 @@ pub fn least(route: Route, climber: Climber, limit: Squared) -> List<Position>? 
 // Returns none if every grip that has a way is settled.
 fn cheapest_unsettled(ways: [Way?], is_settled: [Bool]) -> (Grip, Cost)? {
   require ways.size == is_settled.size
+  claim is_cheapest(ways, is_settled, ways.size, result)
 
   var cheapest: (Grip, Cost)? = none
   for grip in 0..ways.size {
+    invariant is_cheapest(ways, is_settled, grip, cheapest)
+
     if is_settled[grip] { continue }
     way = ways[grip] else continue
     if cheapest is some((_, least)) and not way.cost.is_below(least) { continue }
@@ -66,9 +101,22 @@ fn offer_to_partners(
   edit ways: [Way?],
 ) {
   require grip < ways.size == grips.count(route)
+  proved require 0 <= cost.excess <= (cost.moves + 1) * max_excess and cost.moves <= ways.size
+  claim never panics
+  claim every other in 0..ways.size {
+    is_offered(route, climber, limit, grip, cost, other, (old ways)[other], ways[other])
+  }
 
   (first, end) = grips.partners(route, grip)
   for partner in first..end {
+    invariant every other in 0..ways.size {
+      if first <= other < partner {
+        is_offered(route, climber, limit, grip, cost, other, (old ways)[other], ways[other])
+      } else {
+        ways[other] == (old ways)[other]
+      }
+    }
+
     if ways[partner] is some(way) and not cost.is_below(way.cost) { continue }
     stretch = grips.link(route, grip, partner) else continue
     if stretch > limit { continue }
@@ -80,9 +128,33 @@ fn offer_to_partners(
 
 // Lists the positions from the start, along the way from one of its grips, which takes this many
 // moves. The other grip mustn't have a cheaper way, or the first move could go nowhere.
-fn follow(route: Route, ways: [Way?], from: Grip, moves: Size) -> List<Position> {
+fn follow(
+  route: Route,
+  climber: ProofOnly<Climber>,
+  limit: ProofOnly<Int>,
+  ways: [Way?],
+  is_settled: ProofOnly<List<Bool>>,
+  from: Grip,
+  moves: Size,
+) -> List<Position> {
+  proved require route.start != route.finish
+  proved require can_hold(route, route.start, limit) and can_hold(route, route.finish, limit)
+  proved require are_sound(route, climber, limit, ways, is_settled) and moves <= ways.size
+  proved require is_best_grip(route, ways, route.start, from) and ways[from]?.cost.moves == moves
+  claim never panics
+  claim is_climb(route, result, limit) and result.size == moves + 2
+  claim total_excess(route, climber, result)
+    == excess_of(climber, width(route, route.start)) + excess_from(ways, from)
+
   var positions: List<Position> = [route.start], grip = from
-  for _ in 0..moves {
+  for done in 0..moves {
+    invariant positions.size == done + 1 and is_attempt(route, positions, limit)
+    invariant is_best_grip(route, ways, positions[done], grip)
+      and ways[grip]?.cost.moves == moves - done
+    invariant done == 0 or positions[done] != route.finish
+    invariant total_excess(route, climber, positions) + excess_from(ways, grip)
+      == excess_of(climber, width(route, route.start)) + excess_from(ways, from)
+
     way = ways[grip] else panic("a way leads to a grip that has one")
     positions.push(grips.position(route, grip, way.next))
     grip = way.next
@@ -90,4 +162,10 @@ fn follow(route: Route, ways: [Way?], from: Grip, moves: Size) -> List<Position>
 
   positions.push(route.finish)
   positions
+}
+
+// The first has less excess in all than the second, or as much and no more moves.
+pub spec fn is_no_worse(route: Route, climber: Climber, a: [Position], b: [Position]) -> Bool {
+  total_excess(route, climber, a) < total_excess(route, climber, b)
+    or (total_excess(route, climber, a) == total_excess(route, climber, b) and a.size <= b.size)
 }
