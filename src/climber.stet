@@ -21,6 +21,8 @@ pub Climber is FromText {
   misfit = "must be centimeters from 0 to 1000000, with at most three decimals"
 
   fn read(text: Str) -> Climber? {
+    claim never panics
+
     (whole, after_point) = text.cut('.')
     decimals = after_point else "0"
     if decimals.size > 3 { return none }

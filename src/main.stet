@@ -74,21 +74,37 @@ fn main() -> u8 {
     any solution.solve(solved) returned answer { identical(solved, route) and answer == found }
   }
 
+  // The same goes for a verdict, which is for the climber on the command line if there is one.
+  claim before verdict.check(route, climber) {
+    (any route_file.parse(_) returned read { identical(read, route) })
+      and any cli.read<Options> returned given { given.climber == climber }
+  }
+
+  claim before solution.solve(_) {
+    any cli.read<Options> returned given { given.climber is none }
+  }
+
+  claim before report.describe_verdict(route, found) {
+    any verdict.check(checked, _) returned answer { identical(checked, route) and answer == found }
+  }
+
   // Main chooses every exit code, from these five.
   claim tasks.Exit.quit never called
   claim result <= 4
 
-  // 0 means that the help or the whole report was printed.
+  // 0 means that the help or the whole report was printed, and that any climber finishes.
   claim before help_text(request) { request.reason is :help }
   claim if result == 0 { io.with_stdout returned _ }
   claim if result == 0 {
     (any help_text(_) returned text { io.printed() == text.bytes })
-      or any report.describe(_, _) returned text { io.printed() == text.bytes }
+      or (any report.describe(_, _) returned text { io.printed() == text.bytes })
+      or any report.describe_verdict(_, found) returned text {
+        io.printed() == text.bytes and found.outcome is :finishes(_)
+      }
   }
 
   // 1 means impossible.
-  claim if result == 1 { solution.solve returned none }
-  claim if solution.solve returned none { result == 1 }
+  claim (result == 1) == (solution.solve returned none or verdict.check returned none)
 
   // 2 means a mistake in the command line or the input, so a route that's read is never refused.
   claim if route_file.parse failed _ { result == 2 }
@@ -101,6 +117,13 @@ fn main() -> u8 {
 
   // 3 means that output was lost.
   claim (result == 3) == (io.with_stdout failed _)
+
+  // 4 means that the whole report was printed, and that the climber can't finish.
+  claim if result == 4 {
+    io.with_stdout returned _ and any report.describe_verdict(_, found) returned text {
+      io.printed() == text.bytes and found.outcome is :falls_short(_, _)
+    }
+  }
 
   options = cli.read<Options>("reach", reject_repeats: true, prints_help: false) catch e {
     return if e.reason is :help { print_answer(:answered, help_text(e)) } else { cli.report(e) }

@@ -21,6 +21,7 @@ pub fn describe_verdict(route: Route, found: Verdict) -> Text {
   proved require found.shown.widest < found.shown.positions.size
   proved require every position in found.shown.positions { is_legal(route.holds, position) }
   proved require every hold in found.out_of_reach { hold < route.holds.size }
+  proved require if found.outcome is :falls_short(_, excess) { excess >= 0 }
   claim never panics
 
   var text = "A span of {found.climber} cm {outcome_phrase(found.outcome)}.\n"

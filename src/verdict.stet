@@ -1,10 +1,10 @@
 // The whole answer for one climber: whether they finish, and if not, what's in their way.
-import ./climber { Climber }
-import ./excess
+import ./climber { Climber, excess_of, max_excess, total_excess }
+import ./excess { is_no_worse }
 import ./grid { Squared }
 import ./moves
 import ./reachable
-import ./route { Position, Route }
+import ./route { Position, Route, Walk, can_hold, can_touch, is_climb, is_legal, width }
 import ./solution { Solution }
 import ./span
 
@@ -20,6 +20,84 @@ pub data Verdict {
 
 // Returns none if no span finishes the route.
 pub fn check(route: Route, climber: Climber) -> Verdict? {
+  claim terminates
+  claim never panics
+
+  spec reach = climber.span * climber.span
+
+  // The minimum span is the route's. There's a verdict whenever there's a climb.
+  claim if result is some(found) {
+    found.climber == climber
+      and any walk: Walk { is_climb(route, walk.positions, found.shown.span) }
+  }
+
+  claim every walk: Walk {
+    every other: Int {
+      if is_climb(route, walk.positions, other) {
+        result is some(found) and found.shown.span <= other
+      }
+    }
+  }
+
+  // A climber who's said to finish can do so by the moves shown. One who can finish is said to, and
+  // there's no way with fewer moves.
+  claim if result is some(found) and found.outcome is :finishes(spare) {
+    is_climb(route, found.shown.positions, reach)
+      and spare == climber.span - grid.steps_to_cover(found.shown.span)
+  }
+
+  claim every walk: Walk {
+    if is_climb(route, walk.positions, reach) {
+      result is some(found)
+        and found.outcome is :finishes(_)
+        and found.shown.positions.size <= walk.positions.size
+    }
+  }
+
+  // The printed minimum span finishes, and anything less doesn't.
+  claim if result is some(found) {
+    (found.outcome is :finishes(_)) == (climber.span >= grid.steps_to_cover(found.shown.span))
+  }
+
+  // Otherwise the moves fit the minimum span, and no others that do are better.
+  claim if result is some(found) and found.outcome is :falls_short(too_wide, total) {
+    is_climb(route, found.shown.positions, found.shown.span)
+      and too_wide == found.shown.positions.count(position => width(route, position) > reach)
+      and total == total_excess(route, climber, found.shown.positions)
+      and every walk: Walk {
+        if is_climb(route, walk.positions, found.shown.span) {
+          is_no_worse(route, climber, found.shown.positions, walk.positions)
+        }
+      }
+  }
+
+  // The setter is never told that a climber fails with nothing to fix, and the climber can hold
+  // every position that has no excess.
+  claim if result is some(found) and found.outcome is :falls_short(too_wide, total) {
+    too_wide > 0 and total > 0
+  }
+
+  claim if result is some(found) {
+    every position in found.shown.positions {
+      is_legal(route.holds, position)
+        and can_hold(route, position, reach) == (excess_of(climber, width(route, position)) == 0)
+    }
+  }
+
+  claim if result is some(found) {
+    is_first_widest(route, found.shown.positions, found.shown.widest)
+  }
+
+  // The holds that are listed are just those that are out of reach, once each and in order.
+  claim if result is some(found) {
+    listed = found.out_of_reach
+    (every hold in listed { hold < route.holds.size })
+      and (every i in 1..listed.size { listed[i - 1] < listed[i] })
+      and every hold in 0..route.holds.size {
+        listed.has(hold) == not can_touch(route, hold, reach)
+      }
+  }
+
   smallest = try span.smallest(route)
   (outcome, positions) = if smallest <= climber.squared_span() {
     finish(route, climber, smallest)
@@ -48,11 +126,24 @@ fn fall_short(route: Route, climber: Climber, smallest: Squared) -> (Outcome, Li
     excess.least(route, climber, smallest) else panic("the smallest span finishes the route")
 
   var too_wide: Size = 0, total: i128 = 0
-  for position in positions {
+  for at, position in positions {
+    invariant too_wide
+      == positions[..at].count(each => width(route, each) > climber.span * climber.span)
+    invariant total == total_excess(route, climber, positions[..at])
+    invariant too_wide <= total <= at * max_excess
+
     over = climber.excess(route.stretch(position))
     if over > 0 { too_wide += 1 }
     total += over
   }
 
   (:falls_short(too_wide, total), positions)
+}
+
+pub spec fn is_first_widest(route: Route, positions: [Position], at: Int) -> Bool {
+  0 <= at < positions.size
+    and (every position in positions { width(route, position) <= width(route, positions[at]) })
+    and every earlier in 0..at {
+      width(route, positions[earlier]) < width(route, positions[at])
+    }
 }
