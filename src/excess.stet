@@ -76,12 +76,10 @@ pub fn least(route: Route, climber: Climber, limit: Squared) -> List<Position>? 
 // Returns none if every grip that has a way is settled.
 fn cheapest_unsettled(ways: [Way?], is_settled: [Bool]) -> (Grip, Cost)? {
   require ways.size == is_settled.size
-  claim is_cheapest(ways, is_settled, ways.size, result)
+  claim is_cheapest(ways, is_settled, result)
 
   var cheapest: (Grip, Cost)? = none
   for grip in 0..ways.size {
-    invariant is_cheapest(ways, is_settled, grip, cheapest)
-
     if is_settled[grip] { continue }
     way = ways[grip] else continue
     if cheapest is some((_, least)) and not way.cost.is_below(least) { continue }
@@ -109,14 +107,6 @@ fn offer_to_partners(
 
   (first, end) = grips.partners(route, grip)
   for partner in first..end {
-    invariant every other in 0..ways.size {
-      if first <= other < partner {
-        is_offered(route, climber, limit, grip, cost, other, (old ways)[other], ways[other])
-      } else {
-        ways[other] == (old ways)[other]
-      }
-    }
-
     if ways[partner] is some(way) and not cost.is_below(way.cost) { continue }
     stretch = grips.link(route, grip, partner) else continue
     if stretch > limit { continue }

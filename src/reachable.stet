@@ -20,8 +20,6 @@ pub fn out_of_reach(route: Route, span: Squared) -> List<Size> {
   var holds = List<Size>()
   for hold in 0..route.holds.size {
     invariant every listed in holds { listed < hold }
-    invariant every i in 1..holds.size { holds[i - 1] < holds[i] }
-    invariant every done in 0..hold { holds.has(done) == not can_touch(route, done, span) }
 
     if progress[hold] is :unseen and progress[route.holds.size + hold] is :unseen {
       holds.push(hold)

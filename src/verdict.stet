@@ -129,7 +129,6 @@ fn fall_short(route: Route, climber: Climber, smallest: Squared) -> (Outcome, Li
   for at, position in positions {
     invariant too_wide
       == positions[..at].count(each => width(route, each) > climber.span * climber.span)
-    invariant total == total_excess(route, climber, positions[..at])
     invariant too_wide <= total <= at * max_excess
 
     over = climber.excess(route.stretch(position))

@@ -25,16 +25,16 @@ spec fn link_excess(route: Route, climber: Climber, a: Int, b: Int) -> Int {
 
 // What each step of the search does.
 
-// It's the cheapest unsettled grip before `end`, if any of them has a way.
-spec fn is_cheapest(ways: [Way?], is_settled: [Bool], end: Int, found: (Grip, Cost)?) -> Bool {
-  end <= ways.size == is_settled.size
+// It's the cheapest unsettled grip, if any of them has a way.
+spec fn is_cheapest(ways: [Way?], is_settled: [Bool], found: (Grip, Cost)?) -> Bool {
+  ways.size == is_settled.size
     and if found is some((grip, cost)) {
-      grip < end
+      grip < ways.size
         and not is_settled[grip]
         and ways[grip]?.cost == cost
-        and every other in 0..end { is_settled[other] or is_no_cheaper(ways, other, cost) }
+        and every other in 0..ways.size { is_settled[other] or is_no_cheaper(ways, other, cost) }
     } else {
-      every other in 0..end { is_settled[other] or ways[other] is none }
+      every other in 0..ways.size { is_settled[other] or ways[other] is none }
     }
 }
 
@@ -207,8 +207,6 @@ proof fn start_counts(route: Route, climber: Climber, limit: Int) {
     if is_climb(route, walk.positions, limit) {
       is_no_worse(route, climber, [route.start], walk.positions)
     }
-  } by {
-    first_counts(route, climber, walk.positions, 0)
   }
 }
 
@@ -234,7 +232,6 @@ proof fn no_climb_undercuts(
       )
     }
   } by {
-    first_counts(route, climber, walk.positions, 0)
     keeps_up(route, climber, limit, ways, is_settled, walk.positions, 1)
   }
 }

@@ -42,10 +42,6 @@ proof fn seen_means_touched(route: Route, span: Int, progress: [Progress]) {
   claim every hold in 0..route.holds.size {
     can_touch(route, hold, span)
       == (progress[hold] != :unseen or progress[route.holds.size + hold] != :unseen)
-  } by {
-    unfold can_touch(route, hold, span)
-    unfold is_reachable(route, hold, span)
-    unfold is_reachable(route, route.holds.size + hold, span)
   }
 
   prove every walk: Walk {
