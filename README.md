@@ -23,7 +23,37 @@ That prints:
 
 Lengths are printed rounded up, so the span is never too short for the holds as they lie on the grid. Of the sequences that fit the exact span, it shows one with the fewest moves.
 
-With no file, or with `-`, it reads standard input. It exits with 0 for an answer, 1 if no span can finish the route, 2 for a mistake in the input or the command line, and 3 if the output couldn't be written. A closed pipe, as with `| head`, ends it quietly with 141.
+With no file, or with `-`, it reads standard input. It exits with 0 for an answer, 1 if no span can finish the route, 2 for a mistake in the input or the command line, 3 if the output couldn't be written, and 4 if the climber in `--span` can't finish. A closed pipe, as with `| head`, ends it quietly with 141.
+
+## Checking one climber
+
+    out/reach --span 100 examples/overhang.route
+
+That asks whether a climber with a 100 cm span can finish, and if not, what to fix:
+
+    A span of 100.000 cm can't finish: 2 stretches are too wide, by 21.959 cm in all.
+    Out of reach: horn edge top
+    Minimum arm span: 118.005 cm (exactly the square root of 13925.13485)
+    Widest stretch: 118.005 cm, after move 4
+      left hand on horn (panel overhang)
+      right hand on pocket (panel overhang)
+
+     Move  Hand   Left        Right      Stretch (cm)
+    start         start-jug   start-jug         0.000
+        1  right  start-jug   crimp            76.322
+        2  left   undercling  crimp            82.765
+        3  right  undercling  pocket           84.131
+        4  left   horn        pocket          118.005  <- widest, too wide by 18.005
+        5  right  horn        top             103.954  <- too wide by 3.954
+        6  left   top         top               0.000
+
+The span is centimeters from 0 to 1000000: digits, perhaps with a point and one to three more. A position is too wide if its exact stretch is more than the span, and its excess is its printed stretch less the span. The start and the finish count too.
+
+- **If the climber can finish,** it exits with 0, and the first line is like `A span of 120.000 cm finishes, with 1.995 cm to spare.` What's to spare is the span less the printed minimum. The moves are the fewest for that climber, so their widest stretch can be more than the minimum.
+- **If the climber can't,** it exits with 4. Of the sequences that fit the route's exact minimum span, it shows one with the least excess in all, and then the fewest moves.
+- `Out of reach` lists, in the file's order, the holds that the climber can't get either hand on by any moves from the start. It's left out if there are none, and has every hold if the start is too wide.
+
+A route that no span finishes still exits with 1, and lost output with 3.
 
 ## Describing a route
 
@@ -48,7 +78,7 @@ With no file, or with `-`, it reads standard input. It exits with 0 for an answe
 - Lengths are centimeters, from -100000 to 100000, and may have decimals. Each hold is placed with floating-point arithmetic and rounded once, to a grid of 0.001 cm. That changes a distance by less than 0.002 cm, and all comparisons after it are exact.
 - A name is one word, and `#` begins a comment.
 
-Time grows with the square of the number of holds: about 10 ms for 1,000, and a second for 10,000.
+Time grows with the square of the number of holds: about 10 ms for 1,000, and a second for 10,000. With `--span`, 10,000 take one to five seconds.
 
 ## What's proved
 
@@ -59,7 +89,7 @@ For every file that's accepted, once its lines are split into words:
 - Each hold is at the grid point nearest to its place on the tilted and turned panel, give or take a hundred-thousandth of a step. This takes the library's sine and cosine, and its reading of numbers, as right.
 - The hands start and finish on the holds that are named, left hand first, and no two holds share a name.
 
-For every route, with its holds on the grid:
+For every route, with its holds on the grid, and without `--span`:
 
 - The moves lead from the start to the finish, one hand at a time, and every position fits the span.
 - No sequence of moves finishes with a smaller span, and none finishes with that span in fewer moves.
@@ -69,10 +99,19 @@ For every route, with its holds on the grid:
 - Squared distances are exact, and a length is rounded up to the smallest whole number of grid steps that covers it.
 - The search always ends.
 
+For every route and every `--span`:
+
+- The minimum span is the route's, and a route is only called impossible if no span finishes it.
+- A climber is said to finish exactly when they can, which is exactly when their span is at least the minimum, rounded up to the grid. The moves then fit their span, and no fewer would do.
+- Otherwise the moves finish the route within its minimum span, and the climber can hold just those positions that have no excess. No sequence that fits the minimum span has less excess in all, or as much in fewer moves.
+- What's to spare, the number of stretches that are too wide and their total excess are as defined above. A climber who can't finish always has at least one such stretch.
+- The holds that are out of reach are just those that the climber can't get a hand on, once each and in the file's order.
+- The widest stretch is the first widest position of the moves, no position matches on a single-hand hold, and the searches always end.
+
 For the command:
 
-- It solves the route in the text that it read, and reports on that solution.
-- Once a route is accepted, it exits with 1 exactly when that route is impossible. It exits with 0 only after printing the help or the whole report, and with 3 exactly when printing fails.
+- It solves the route in the text that it read, and reports on that solution. With `--span`, it checks that route for the span that it read, and reports on that verdict.
+- Once a route is accepted, it exits with 1 exactly when that route is impossible. It exits with 0 only after printing the help or the whole report, and with 3 exactly when printing fails. After a climber's whole report, it exits with 0 if they finish and with 4 if they can't, and it never exits with 4 otherwise.
 - It exits with 2 if it finds a mistake in the route's lines, and otherwise only for a wrong command line, or input that can't be read as UTF-8 text.
 - Parsing, searching and wording the report can't crash, short of running out of memory or failing one check that's made as the program runs: that a sine or a cosine is between -1 and 1.
 
@@ -81,9 +120,10 @@ These are only tested:
 - Reading the input's bytes, and splitting them into lines, words and comments, which includes refusing a line break that isn't LF or CR LF.
 - That a good file is accepted, and that a bad one gets the right message. The proofs only say what an accepted file looks like, and what it means.
 - That two panels can't share a name, and that a name can't have control characters.
-- The help's text, and the report's, including its numbers and which hand it says moves.
-- Which of several equally short sequences is shown, and which way a hold goes that's halfway between grid points.
+- Reading the number after `--span`, and that any route's printed minimum is within the option's limit.
+- The help's text, and the report's, including its numbers, its marks and which hand it says moves.
+- Which of several equally good sequences is shown, and which way a hold goes that's halfway between grid points.
 
 The tests run random walls through the whole command. They compare each hold with a model of the rotations that has no sine or cosine (src/space.tests), and every word of the report with a slow, plain solver (src/model.tests).
 
-The proofs rest on definitions of what the lines mean (src/proofs/route_file.stet), where a hold is (the end of src/panel.stet) and the rules of climbing (the end of src/route.stet). The main claims are on `read_lines`, `Panel.locate`, `solve` and `main`.
+The proofs rest on definitions of what the lines mean (src/proofs/route_file.stet), where a hold is (the end of src/panel.stet), the rules of climbing (the end of src/route.stet) and excess (the ends of src/climber.stet and src/excess.stet). The main claims are on `read_lines`, `Panel.locate`, `solve`, `verdict.check` and `main`.
