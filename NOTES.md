@@ -15,6 +15,8 @@ None.
 9. A climber is said to finish exactly when they can. As a `--span`, the printed minimum span always finishes, and 0.001 cm less never does.
 10. When a climber can't finish, the moves shown are legal apart from the marked stretches, and no sequence that fits the minimum span has less excess in all.
 11. A hold is called out of reach exactly when that climber can't get a hand on it.
+12. When a panel's place or angles change, each panel that's on it follows, and keeps its own angles.
+13. A file that has only `at` panels gives the same report as it did before there were `on` panels.
 
 ## Other rules
 - The finish names which hand is where: `finish a b` wants the left hand on a and the right on b. The other way round can need a different span.
@@ -26,6 +28,8 @@ None.
 - Giving `--span` twice is a mistake in the command line.
 - A climber may go on past the finish, so a hold beyond it can be in reach.
 - A panel has no edges, and blocks nothing: a hold may be anywhere on its plane, and a reach may pass through it.
+- The origin of an `on` panel isn't rounded to the grid, so a hold is still rounded only once, however many panels lead to it.
+- An `on` panel whose origin works out to exactly 100000 cm is accepted. To allow for floating-point arithmetic, so is one that's up to 0.00000001 cm beyond. The limit holds for a panel with no holds too.
 - A hold that's halfway between grid points may go either way: 0.0625 becomes 0.063, and 0.5005 becomes 0.500. So one spot can land on either of two neighboring points, depending on the panel that it's measured from.
 - Two holds at one grid point are still two holds, so a hand on each isn't a match.
 - No two holds share a name, even on different panels, and nor do two panels. Case matters, and a name can't have control characters. Names have no further limits: they may be of any length, and two that only look alike are different.
