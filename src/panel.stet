@@ -11,12 +11,18 @@ pub const max_degrees = 360.0
 pub type Centimeters = F64 where -max_centimeters <= it <= max_centimeters
 pub type Degrees = F64 where -max_degrees <= it <= max_degrees
 
+// Floats can put an origin that's exactly at the limit a hair beyond it, so this allows for a
+// hundred-thousandth of a grid step more.
+const max_origin = max_centimeters + 1e-8
+
+type OriginCoordinate = F64 where -max_origin <= it <= max_origin
+
 // A panel starts out upright, facing the viewer, with its origin at (x, y, z). It's tilted about
 // its horizontal axis, and then turned about the vertical line through its origin.
 pub data Panel {
-  x: Centimeters,
-  y: Centimeters,
-  z: Centimeters,
+  x: OriginCoordinate,
+  y: OriginCoordinate,
+  z: OriginCoordinate,
   tilt: Degrees,  // Positive overhangs, so 90 is a roof. Negative is a slab.
   turn: Degrees,  // Positive swings the right side toward the viewer.
 }
@@ -40,10 +46,7 @@ fn Panel.locate_at_angles(
   claim never panics
   claim is_nearest(result, placed(self, tilt, turn, across, up))
 
-  overhang = up * tilt.sine
-  x = @x + across * turn.cosine - overhang * turn.sine
-  y = @y + up * tilt.cosine
-  z = @z + across * turn.sine + overhang * turn.cosine
+  (x, y, z) = along_face((@x, @y, @z), tilt, turn, across, up)
 
   spec spot = placed(self, tilt, turn, across, up)
   prove (x - spot.x).abs() <= 1e-9
@@ -51,6 +54,42 @@ fn Panel.locate_at_angles(
   prove (z - spot.z).abs() <= 1e-9
 
   Point { x: round_to_grid(x), y: round_to_grid(y), z: round_to_grid(z) }
+}
+
+// Returns a panel with these angles, whose origin is a spot on this one's face, or none if that's
+// too far away. The origin isn't rounded, since the holds on it would then be rounded twice.
+pub fn Panel.attach(
+  self,
+  across: Centimeters,
+  up: Centimeters,
+  tilt: Degrees,
+  turn: Degrees,
+) -> Panel? {
+  (x, y, z) = along_face((@x, @y, @z), Angle(@tilt), Angle(@turn), across, up)
+  Panel {
+    x: try OriginCoordinate.of(x),
+    y: try OriginCoordinate.of(y),
+    z: try OriginCoordinate.of(z),
+    tilt,
+    turn,
+  }
+}
+
+// Moves a spot across and up a face that has these angles.
+fn along_face(
+  from: (F64, F64, F64),
+  tilt: Angle,
+  turn: Angle,
+  across: Centimeters,
+  up: Centimeters,
+) -> (F64, F64, F64) {
+  (x, y, z) = from
+  overhang = up * tilt.sine
+  (
+    x + across * turn.cosine - overhang * turn.sine,
+    y + up * tilt.cosine,
+    z + across * turn.sine + overhang * turn.cosine,
+  )
 }
 
 // The prover can't see into `sin` and `cos`, so their range is checked as the program runs.

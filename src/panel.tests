@@ -87,3 +87,47 @@ test "a hold is where the model puts it, at every 15 degrees of tilt and turn" {
 test "any hold is where the model puts it" (panel: Panel, across: Centimeters, up: Centimeters) {
   check_against_model(panel, across, up)
 }
+
+fn attached(base: Panel, across: Centimeters, up: Centimeters) -> Panel {
+  base.attach(across, up, 0, 0) else panic("the test's panel is too far away")
+}
+
+test "a headwall starts at the top of its overhang, and is upright" {
+  expect attached(angled(30, 0), 10, 200).locate(0, 100)
+    == Point { x: 10_000, y: 273_205, z: 100_000 }
+}
+
+test "an attached panel's origin isn't rounded" {
+  expect attached(angled(0, 0), 0.0004, 0.0006).locate(0.0004, 0.0006) == Point { x: 1, y: 1, z: 0 }
+}
+
+test "an attached panel is where the model puts it, unless that's too far, and keeps its angles" (
+  base: Panel,
+  across: Centimeters,
+  up: Centimeters,
+  tilt: Degrees,
+  turn: Degrees,
+) {
+  spot = space.place(Vector { x: base.x, y: base.y, z: base.z }, base.tilt, base.turn, across, up)
+  farthest = max(spot.x.abs(), max(spot.y.abs(), spot.z.abs()))
+  panel = base.attach(across, up, tilt, turn) else {
+    expect farthest > 100_000
+    return
+  }
+
+  expect farthest < 100_000.0000001
+  expect panel.tilt == tilt and panel.turn == turn
+  expect space.is_nearest(panel.locate(up, across), space.place(spot, tilt, turn, up, across))
+}
+
+// In floats, the sine of 180 degrees isn't quite 0, and nor is the cosine of 270.
+test "an origin may stay exactly at the limit, at any right angles" {
+  far = each(-max_centimeters, max_centimeters)
+  for angle in -360..=360 by 180 {
+    base = Panel { x: 0, y: 0, z: far, tilt: F64(angle), turn: F64(angle) }
+    expect base.attach(each(-far, far), far, 0, 0) is not none
+  }
+
+  roof = Panel { x: 0, y: far, z: 0, tilt: each(-270.0, -90.0, 90.0, 270.0), turn: 0 }
+  expect roof.attach(0, each(-far, far), 0, 0) is not none
+}
