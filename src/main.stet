@@ -17,9 +17,13 @@ import ./verdict
 // FILE, or else standard input, has these lines, with lengths in centimeters:
 //
 //     panel NAME at X Y Z [tilt DEGREES] [turn DEGREES]
+//     panel NAME on OTHER ACROSS UP [tilt DEGREES] [turn DEGREES]
 //     hold NAME ACROSS UP [single]
 //     start LEFT_HOLD RIGHT_HOLD
 //     finish LEFT_HOLD RIGHT_HOLD
+//
+// A panel that's on OTHER, a panel on an earlier line, has its origin where a hold at ACROSS UP
+// would be on OTHER. Its tilt and turn are its own, and are 0 if left out.
 //
 // With --span, it says whether a climber with that arm span finishes, names the holds out of their
 // reach, and marks each stretch that's too wide.

@@ -354,3 +354,11 @@ test "the help explains the span, and exit code 4" with scenarios {
     expect help.contains("--span CM") and help.contains("4 if the climber in --span can't finish")
   })
 }
+
+test "the help explains a panel that's on another" with scenarios {
+  with_tool(() => {
+    help = run_command("--help").stdout.words().list().join(" ")
+    expect help.contains("panel NAME on OTHER ACROSS UP [tilt DEGREES] [turn DEGREES]")
+    expect help.contains("has its origin where a hold at ACROSS UP would be on OTHER")
+  })
+}

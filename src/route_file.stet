@@ -16,7 +16,7 @@ type Hands { line_number: Size, left: Text, right: Text }
 
 // What the lines so far have said.
 type Draft {
-  panel_names: Set<Text> = Set(),
+  panels: Map<Text, Panel> = Map(),
   current_panel: (Text, Panel)? = none,
   holds: List<Hold> = [],
   hold_indexes: Map<Text, Size> = Map(),
@@ -102,31 +102,53 @@ fn Draft.add_panel(edit self, words: [Str]) {
     @current_panel is not none and is_panel_of(words, @current_panel)
   }
 
-  usage = BadLine { message: "expected: panel NAME at X Y Z [tilt DEGREES] [turn DEGREES]" }
-  [name, "at", x, y, z, ..] = words else fail usage
+  [name, _, _, _, _, ..] = words else fail panel_usage(words)
   (tilt, turn) = match words[5..] {
     [] => ("0", "0")
     ["tilt", a] => (a, "0")
     ["turn", b] => ("0", b)
     ["tilt", a, "turn", b] | ["turn", b, "tilt", a] => (a, b)
-    else => fail usage
+    else => fail panel_usage(words)
   }
 
-  if @panel_names.has(name) {
+  if @panels.has(name) {
     fail BadLine { message: "there's already a panel named '{name}'" }
   }
 
-  @panel_names.add(name)
-  @current_panel = (
-    parse_name(name),
-    Panel {
+  panel_name = parse_name(name)
+  surface = match words {
+    [_, "at", x, y, z, ..] => Panel {
       x: parse_length(x),
       y: parse_length(y),
       z: parse_length(z),
       tilt: parse_angle(tilt),
       turn: parse_angle(turn),
-    },
-  )
+    }
+    [_, "on", other, across, up, ..] => @attach_to(other, across, up, tilt, turn)
+    else => fail panel_usage(words)
+  }
+
+  @panels[name] = surface
+  @current_panel = (panel_name, surface)
+}
+
+// Gives the form that the line is meant to have, or both if there's no telling.
+fn panel_usage(words: [Str]) -> BadLine {
+  at_form = "panel NAME at X Y Z [tilt DEGREES] [turn DEGREES]"
+  on_form = "panel NAME on OTHER ACROSS UP [tilt DEGREES] [turn DEGREES]"
+  match words {
+    [_, "at", ..] => BadLine { message: "expected: {at_form}" }
+    [_, "on", ..] => BadLine { message: "expected: {on_form}" }
+    else => BadLine { message: "expected: {at_form}, or {on_form}" }
+  }
+}
+
+fn Draft.attach_to(self, other: Str, across: Str, up: Str, tilt: Str, turn: Str) -> Panel {
+  base = @panels.get(other)
+    else fail BadLine { message: "there's no panel named '{other}' on an earlier line" }
+  limit = panel.max_centimeters
+  base.attach(parse_length(across), parse_length(up), parse_angle(tilt), parse_angle(turn))
+    else fail BadLine { message: "the origin's X, Y or Z comes out beyond {limit} cm either way" }
 }
 
 fn Draft.add_hold(edit self, words: [Str]) {

@@ -74,6 +74,44 @@ test "either angle may be left out, or come first" {
   expect read.holds[0].point == Point { x, y, z }
 }
 
+test "a panel follows the one that it's on, and keeps its own angles" {
+  (base, steep, x, y, z) = each(
+    ("0 0 0", "", 10_000, 600_000, 0),
+    ("1 2 3", "", 11_000, 602_000, 3_000),
+    ("0 0 0", "tilt 30", 10_000, 573_205, 100_000),
+    ("0 0 0", "turn 90 tilt 30", -90_000, 573_205, 0),
+    ("0 0 0 tilt 90", "", 10_000, 300_000, 300_000),
+    ("0 0 0 turn 90", "tilt 90", 10_000, 400_000, 200_000),
+  )
+  read = parse("""
+    panel base at {base}
+    panel steep on base 0 300 {steep}
+    panel head on steep 0 200
+      hold a 10 100
+    start a a
+    finish a a
+    """)
+  expect read.holds[0].panel == "head" and read.holds[0].point == Point { x, y, z }
+}
+
+test "a panel can only be on a panel that's on an earlier line" {
+  other = each("later", "q", "P", "a")
+  expect mistake_in_line("panel q on {other} 0 0\npanel later at 0 0 0")
+    == "3: there's no panel named '{other}' on an earlier line"
+}
+
+test "an origin may come out at the limit, on each axis and either way, but not beyond it" {
+  lines = each(
+    "panel q at S60000 0 0\npanel r on q SN 0",
+    "panel q at 0 S60000 0\npanel r on q 0 SN",
+    "panel q at 0 0 S60000 tilt 90\npanel r on q 0 SN",
+  )
+  signed = lines.replace("S", each("", "-"))
+  expect mistake_in_line(signed.replace("N", "40000")) == "no mistake"
+  expect mistake_in_line(signed.replace("N", "40000.0000001"))
+    == "4: the origin's X, Y or Z comes out beyond 100000 cm either way"
+}
+
 test "a byte-order mark, CR LF and tabs are accepted" {
   expect parse("\u{feff}" + corner.replace("\n", "\r\n").replace(" ", "\t")).holds
     == parse(corner).holds
@@ -119,9 +157,17 @@ test "a line of the wrong shape is refused" {
     == "3: expected panel, hold, start or finish, but found 'foot'"
   expect mistake_in_line(each("hold b 0", "hold b 0 0 singel", "hold b 0 0 single x"))
     == "3: expected: hold NAME ACROSS UP [single]"
-  expect mistake_in_line("panel q " + each("0 0 0", "at 0 0 0 tilt", "at 0 0 0 tilt 1 tilt 2"))
+  expect mistake_in_line("panel q " + each("at 0 0", "at 0 0 0 tilt", "at 0 0 0 tilt 1 tilt 2"))
     == "3: expected: panel NAME at X Y Z [tilt DEGREES] [turn DEGREES]"
   expect mistake_in_line("finish a") == "3: expected: finish LEFT_HOLD RIGHT_HOLD"
+}
+
+test "a panel line of the wrong shape is shown its form, or else both" {
+  on_form = "panel NAME on OTHER ACROSS UP [tilt DEGREES] [turn DEGREES]"
+  rest = each("", "p 0", "p 0 tilt 40", "p 0 0 0", "p 0 0 turn", "p 0 0 turn 1 turn 2")
+  expect mistake_in_line("panel q on {rest}") == "3: expected: {on_form}"
+  expect mistake_in_line("panel " + each("", "q 0 0 0", "q onto p 0 0"))
+    == "3: expected: panel NAME at X Y Z [tilt DEGREES] [turn DEGREES], or {on_form}"
 }
 
 test "a number has to be in range" {
@@ -142,6 +188,10 @@ test "every number on a line has its own range, which includes both ends" {
     ("hold b 0 N", "centimeters", 100_000),
     ("panel q at 0 0 0 tilt N", "degrees", 360),
     ("panel q at 0 0 0 turn N", "degrees", 360),
+    ("panel q on p N 0", "centimeters", 100_000),
+    ("panel q on p 0 N", "centimeters", 100_000),
+    ("panel q on p 0 0 tilt N", "degrees", 360),
+    ("panel q on p 0 0 turn N", "degrees", 360),
   )
   end = each(-limit, limit)
   expect mistake_in_line(line.replace("N", "{end}")) == "no mistake"
@@ -151,6 +201,9 @@ test "every number on a line has its own range, which includes both ends" {
 
 test "nothing can be given twice" {
   expect mistake_in_line("panel p at 1 1 1") == "3: there's already a panel named 'p'"
+  expect mistake_in_line("panel p on p 1 1") == "3: there's already a panel named 'p'"
+  expect mistake_in_line("panel q on p 1 1\npanel q at 1 1 1")
+    == "4: there's already a panel named 'q'"
   expect mistake_in_line("panel q at 1 1 1\nhold a 1 1") == "4: there's already a hold named 'a'"
   expect mistake_in_line("start a a") == "4: there's already a start, on line 3"
   expect mistake_in_line("finish a a") == "5: there's already a finish, on line 3"
@@ -174,7 +227,7 @@ test "matching on a single-hand hold is refused at either end" {
 test "a name can be in any script, but can't control the terminal" {
   expect mistake_in_line("hold 岩-1 0 0") == "no mistake"
   name = each("\u{1b}[2J", "a\u{9b}", "a\u{202e}b", "a\u{200e}")
-  expect mistake_in_line(each("hold {name} 0 0", "panel {name} at 0 0 0"))
+  expect mistake_in_line(each("hold {name} 0 0", "panel {name} at 0 0 0", "panel {name} on p 0 0"))
     == "3: a name can't have control characters"
 }
 
