@@ -362,3 +362,140 @@ test "the help explains a panel that's on another" with scenarios {
     expect help.contains("has its origin where a hold at ACROSS UP would be on OTHER")
   })
 }
+
+const headwall = """
+  panel base at 0 0 0
+    hold a 80 210
+    hold b 130 230
+  panel steep on base 0 300 tilt 40
+    hold c 110 20
+    hold d 70 100 single
+    hold e 120 170
+  panel head on steep 0 200
+    hold top 90 60
+  start a b
+  finish top top
+  """
+
+// Solves a route, from a file and from standard input.
+fn expect_solved(text: Str, stdout: Str) {
+  with_tool(() => {
+    scenarios.write_file("wall.route", text)
+    expect run_command("wall.route") == CommandResult { stdout }
+    expect run_command("", input: text) == CommandResult { stdout }
+  })
+}
+
+test "a headwall stands on an overhang, which stands on a wall" with scenarios {
+  expect_solved(headwall, """
+    Minimum arm span: 90.321 cm (exactly the square root of 8157.719017)
+    Widest stretch: 90.321 cm, after move 4
+      left hand on e (panel steep)
+      right hand on top (panel head)
+
+     Move  Hand   Left  Right  Stretch (cm)
+    start         a     b            53.852
+        1  left   c     b            88.572
+        2  right  c     d            89.443
+        3  left   e     d            86.024
+        4  right  e     top          90.321  <- widest
+        5  left   top   top           0.000
+
+    """)
+}
+
+test "the headwall follows when the overhang's angle changes" with scenarios {
+  expect_checked("80", headwall.replace("tilt 40", "tilt 20"), 4, """
+    A span of 80.000 cm can't finish: 4 stretches are too wide, by 40.461 cm in all.
+    Out of reach: c d e top
+    Minimum arm span: 93.718 cm (exactly the square root of 8782.940602)
+    Widest stretch: 93.718 cm, after move 4
+      left hand on e (panel steep)
+      right hand on top (panel head)
+
+     Move  Hand   Left  Right  Stretch (cm)
+    start         a     b            53.852
+        1  left   c     b            91.276  <- too wide by 11.276
+        2  right  c     d            89.443  <- too wide by 9.443
+        3  left   e     d            86.024  <- too wide by 6.024
+        4  right  e     top          93.718  <- widest, too wide by 13.718
+        5  left   top   top           0.000
+
+    """)
+}
+
+test "several panels may be on one, and on one that's turned" with scenarios {
+  text = """
+    panel base at 10 20 30
+      hold a 150 250
+    panel roof on base 0 300 tilt 90
+      hold b 170 40
+    panel side on base 200 0 turn 90
+      hold c 100 270 single
+    panel cap on side 0 300 turn 90 tilt 90
+      hold d 160 50
+    panel lip on cap 200 -10.5
+      hold e -40 30
+    start a a
+    finish d e
+    """
+  expect_solved(text, """
+    Minimum arm span: 83.667 cm (exactly the square root of 7000)
+    Widest stretch: 83.667 cm, after move 3
+      left hand on d (panel cap)
+      right hand on c (panel side)
+
+     Move  Hand   Left  Right  Stretch (cm)
+    start         a     a             0.000
+        1  left   b     a            67.083
+        2  right  b     c            73.485
+        3  left   d     c            83.667  <- widest
+        4  right  d     e            54.040
+
+    """)
+}
+
+test "a panel's origin is where a hold with the same numbers is" with scenarios {
+  text = """
+    panel slab at 5 0 0 tilt -15 turn 25
+      hold a 30 80 single
+    panel fin on slab 30 80 tilt 35 turn -70
+      hold b 0 0 single
+    start a b
+    finish a b
+    """
+  expect_solved(text, """
+    Minimum arm span: 0.000 cm (exactly the square root of 0)
+    Widest stretch: 0.000 cm, at the start
+      left hand on a (panel slab)
+      right hand on b (panel fin)
+
+     Move  Hand  Left  Right  Stretch (cm)
+    start        a     b             0.000  <- widest
+
+    """)
+}
+
+test "a mistake in placing a panel on another exits with 2, and gives the line" with scenarios {
+  (lines, message) = each(
+    (
+      "panel head on steep 0 200\npanel steep at 0 300 0 tilt 40\nhold a 0 0",
+      "line 1: there's no panel named 'steep' on an earlier line",
+    ),
+    (
+      "panel base at 0 0 0\nhold a 0 0\npanel head on head 0 200",
+      "line 3: there's no panel named 'head' on an earlier line",
+    ),
+    (
+      "panel base at 0 60000 0\npanel head on base 0 40001\nhold a 0 0",
+      "line 2: the origin's X, Y or Z comes out beyond 100000 cm either way",
+    ),
+    (
+      "panel base at 0 0 0\npanel head on base 300 tilt 40\nhold a 0 0",
+      "line 2: expected: panel NAME on OTHER ACROSS UP [tilt DEGREES] [turn DEGREES]",
+    ),
+  )
+  with_tool(() => {
+    expect run_command("", input: "{lines}\nstart a a\nfinish a a\n") == refusal(2, message)
+  })
+}

@@ -109,13 +109,12 @@ test "an attached panel is where the model puts it, unless that's too far, and k
   turn: Degrees,
 ) {
   spot = space.place(Vector { x: base.x, y: base.y, z: base.z }, base.tilt, base.turn, across, up)
-  farthest = max(spot.x.abs(), max(spot.y.abs(), spot.z.abs()))
   panel = base.attach(across, up, tilt, turn) else {
-    expect farthest > 100_000
+    expect spot.farthest() > 100_000
     return
   }
 
-  expect farthest < 100_000.0000001
+  expect spot.farthest() < 100_000.0000001
   expect panel.tilt == tilt and panel.turn == turn
   expect space.is_nearest(panel.locate(up, across), space.place(spot, tilt, turn, up, across))
 }

@@ -13,6 +13,9 @@ fn Vector.times(self, factor: F64) -> Vector {
   Vector { x: @x * factor, y: @y * factor, z: @z * factor }
 }
 
+// How far it is from zero on its worst axis.
+pub fn Vector.farthest(self) -> F64 { max(@x.abs(), max(@y.abs(), @z.abs())) }
+
 // A rotation is given by which way it moves each spot. This sums the exponential series of that
 // motion, whose terms have vanished by the 50th, even for a whole turn.
 fn rotated(spot: Vector, degrees: F64, motion: fn(Vector) -> Vector) -> Vector {

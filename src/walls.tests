@@ -24,27 +24,48 @@ fn draw_position(edit rng: random.Rng, holds: [PlacedHold]) -> Position {
   }
 }
 
+data Face { origin: Vector, tilt: F64, turn: F64 }
+
+fn Face.spot(self, across: F64, up: F64) -> Vector {
+  space.place(@origin, @tilt, @turn, across, up)
+}
+
+// Returns the words that place a panel, and the origin that they mean. Most panels are on an
+// earlier one, where that keeps them within the limit.
+fn draw_origin(edit rng: random.Rng, earlier: [Face], size: Int) -> (Text, Vector) {
+  if not earlier.is_empty() and rng.below(3) != 0 {
+    other = rng.below(earlier.size)
+    (across, up) = (draw_number(edit rng, size), draw_number(edit rng, size))
+    origin = earlier[other].spot(across, up)
+    if origin.farthest() <= 100_000 { return ("on p{other} {across} {up}", origin) }
+  }
+
+  (x, y, z) =
+    (draw_number(edit rng, size), draw_number(edit rng, size), draw_number(edit rng, size))
+  ("at {x} {y} {z}", Vector { x, y, z })
+}
+
 // Draws one to four panels, some of them bare, on the scale of a gym or of the largest input.
 pub fn draw(seed: u64) -> Wall {
-  var rng = random.new(seed), lines = List<Text>(), holds = List<PlacedHold>()
+  var rng = random.new(seed), lines = List<Text>(), holds = List<PlacedHold>(), faces = List<Face>()
   size = if rng.below(4) == 0 { 100_000 } else { 300 }
   for number in 0..1 + rng.below(4) {
     panel = "p{number}"
-    (x, y, z) =
-      (draw_number(edit rng, size), draw_number(edit rng, size), draw_number(edit rng, size))
+    (place, origin) = draw_origin(edit rng, faces, size)
     (tilt, turn) = (draw_angle(edit rng), draw_angle(edit rng))
     var angles = List<Text>()
     if tilt is some(degrees) { angles.push("tilt {degrees}") }
     if turn is some(degrees) { angles.push("turn {degrees}") }
     rng.shuffle(edit angles)
-    lines.push("panel {panel} at {x} {y} {z} {angles.join(" ")}")
+    lines.push("panel {panel} {place} {angles.join(" ")}")
+    faces.push(Face { origin, tilt: tilt else 0, turn: turn else 0 })
 
     for _ in 0..rng.below(4) + if number == 0 { 2 } else { 0 } {
       name = "h{holds.size}"
       (across, up) = (draw_number(edit rng, size), draw_number(edit rng, size))
       is_single_hand = rng.below(2) == 0
       lines.push("  hold {name} {across} {up} {if is_single_hand { "single" } else { "# single" }}")
-      spot = space.place(Vector { x, y, z }, tilt else 0, turn else 0, across, up)
+      spot = faces[number].spot(across, up)
       holds.push(PlacedHold { name, panel, spot, is_single_hand })
     }
   }
