@@ -17,6 +17,10 @@ const max_origin = max_centimeters + 1e-8
 
 type OriginCoordinate = F64 where -max_origin <= it <= max_origin
 
+// What a float lost of an origin's coordinate, in centimeters. It's too little to matter to a hold,
+// but would add up along a chain of panels, so it's carried to the next one.
+type Carry = F64 where -2e-10 <= it <= 2e-10
+
 // A panel starts out upright, facing the viewer, with its origin at (x, y, z). It's tilted about
 // its horizontal axis, and then turned about the vertical line through its origin.
 pub data Panel {
@@ -25,6 +29,7 @@ pub data Panel {
   z: OriginCoordinate,
   tilt: Degrees,  // Positive overhangs, so 90 is a roof. Negative is a slab.
   turn: Degrees,  // Positive swings the right side toward the viewer.
+  carry: (Carry, Carry, Carry) = (0, 0, 0),
 }
 
 // Returns the grid point nearest to a spot that's measured along the panel's face from its origin.
@@ -65,14 +70,17 @@ pub fn Panel.attach(
   tilt: Degrees,
   turn: Degrees,
 ) -> Panel? {
-  (x, y, z) = along_face((@x, @y, @z), Angle(@tilt), Angle(@turn), across, up)
-  Panel {
-    x: try OriginCoordinate.of(x),
-    y: try OriginCoordinate.of(y),
-    z: try OriginCoordinate.of(z),
-    tilt,
-    turn,
-  }
+  offset = along_face(@carry, Angle(@tilt), Angle(@turn), across, up)
+  (x, carry_x) = try shift(@x, offset.0)
+  (y, carry_y) = try shift(@y, offset.1)
+  (z, carry_z) = try shift(@z, offset.2)
+  Panel { x, y, z, tilt, turn, carry: (carry_x, carry_y, carry_z) }
+}
+
+// Returns the sum and what its rounding lost, as in Kahan's summation, or none if it's too far.
+fn shift(from: OriginCoordinate, offset: F64) -> (OriginCoordinate, Carry)? {
+  to = try OriginCoordinate.of(from + offset)
+  (to, offset - (to - from))
 }
 
 // Moves a spot across and up a face that has these angles.

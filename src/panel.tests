@@ -130,3 +130,18 @@ test "an origin may stay exactly at the limit, at any right angles" {
   roof = Panel { x: 0, y: far, z: 0, tilt: each(-270.0, -90.0, 90.0, 270.0), turn: 0 }
   expect roof.attach(0, each(-far, far), 0, 0) is not none
 }
+
+// Each sum rounds the same way, so a plain running total ends nearly a thousandth of a step off.
+test "a long chain of panels doesn't drift, on any axis" {
+  (tilt, turn, axis) = each((90.0, -90.0, 0), (0.0, 0.0, 1), (90.0, 0.0, 2))
+  var panel = Panel { x: 90_000, y: 90_000, z: 90_000, tilt, turn }
+  for _ in 0..100_000 {
+    panel = panel.attach(0, 0.1, tilt, turn) else panic("it's at the limit")
+  }
+
+  // These are two hundred-thousandths of a step either side of halfway.
+  for (up, steps) in [(0.00049998, 100_000_000), (0.00050002, 100_000_001)] {
+    Point { x, y, z } = panel.locate(0, up)
+    expect [x, y, z][axis] == steps
+  }
+}
