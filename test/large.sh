@@ -45,3 +45,17 @@ awk 'BEGIN {
 }' > route
 
 expect_verdict 8.000 4 "can't finish: 9999 stretches are too wide, by 109990.000 cm in all"
+
+# Each panel is on the one before, and the last one's origin is exactly at the limit.
+awk 'BEGIN {
+  print "panel p0 at 0 80000 0"
+  print "hold low 0 0"
+  for (i = 1; i <= 200000; i++) printf "panel p%d on p%d 0 0.1\n", i, i - 1
+  print "hold top 0 0"
+  print "start low low"
+  print "finish top top"
+}' > route
+
+echo "Minimum arm span: 20000.000 cm (exactly the square root of 400000000)" > expected
+"$PROGRAM" route > out
+head -n 1 out | diff expected -
