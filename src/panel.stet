@@ -70,15 +70,48 @@ pub fn Panel.attach(
   tilt: Degrees,
   turn: Degrees,
 ) -> Panel? {
-  offset = along_face(@carry, Angle(@tilt), Angle(@turn), across, up)
+  claim never panics except [Angle.new]
+
+  // It keeps its own angles, whatever this panel's are.
+  claim if result is some(panel) { identical(panel.tilt, tilt) and identical(panel.turn, turn) }
+
+  // Its origin is the spot where a hold would be, and it's refused just when that's too far.
+  claim spot_on(self, across, up) is some(spot)
+    and if result is some(panel) {
+      is_same_spot(origin_of(panel), spot) and not is_beyond(origin_of(panel), 100_000.00000001)
+    } else {
+      is_beyond(spot, 100_000.0)
+    }
+
+  offset = @offset_at_angles(Angle(@tilt), Angle(@turn), across, up)
   (x, carry_x) = try shift(@x, offset.0)
   (y, carry_y) = try shift(@y, offset.1)
   (z, carry_z) = try shift(@z, offset.2)
   Panel { x, y, z, tilt, turn, carry: (carry_x, carry_y, carry_z) }
 }
 
+// Returns what to add to the origin to get to a spot. Like `locate_at_angles`, it's apart so that
+// its proof sees only the ranges of the sines and cosines.
+fn Panel.offset_at_angles(
+  self,
+  tilt: Angle,
+  turn: Angle,
+  across: Centimeters,
+  up: Centimeters,
+) -> (F64, F64, F64) {
+  spec spot = placed(self, tilt, turn, across, up)
+  claim (@x + result.0 - spot.x).abs() <= 1e-9
+  claim (@y + result.1 - spot.y).abs() <= 1e-9
+  claim (@z + result.2 - spot.z).abs() <= 1e-9
+
+  along_face(@carry, tilt, turn, across, up)
+}
+
 // Returns the sum and what its rounding lost, as in Kahan's summation, or none if it's too far.
 fn shift(from: OriginCoordinate, offset: F64) -> (OriginCoordinate, Carry)? {
+  proved require offset.abs() <= 300_000.0
+  claim never panics
+
   to = try OriginCoordinate.of(from + offset)
   (to, offset - (to - from))
 }
@@ -125,9 +158,11 @@ fn round_to_grid(centimeters: F64) -> Coordinate {
 pub spec fn is_located(panel: Panel, across: Centimeters, up: Centimeters, point: Point) -> Bool {
   opaque
 
-  angle_of(panel.tilt) is some(tilt)
-    and angle_of(panel.turn) is some(turn)
-    and is_nearest(point, placed(panel, tilt, turn, across, up))
+  spot_on(panel, across, up) is some(spot) and is_nearest(point, spot)
+}
+
+spec fn spot_on(panel: Panel, across: Centimeters, up: Centimeters) -> Spot? {
+  placed(panel, try angle_of(panel.tilt), try angle_of(panel.turn), across, up)
 }
 
 spec fn angle_of(degrees: F64) -> Angle? {
@@ -155,4 +190,15 @@ spec fn is_nearest(point: Point, spot: Spot) -> Bool {
   (F64(point.x) - spot.x * 1000.0).abs() <= 0.50001
     and (F64(point.y) - spot.y * 1000.0).abs() <= 0.50001
     and (F64(point.z) - spot.z * 1000.0).abs() <= 0.50001
+}
+
+spec fn origin_of(panel: Panel) -> Spot { Spot { x: panel.x, y: panel.y, z: panel.z } }
+
+// They agree to a millionth of a step, which rounding either one to the grid would break.
+spec fn is_same_spot(a: Spot, b: Spot) -> Bool {
+  (a.x - b.x).abs() <= 1e-9 and (a.y - b.y).abs() <= 1e-9 and (a.z - b.z).abs() <= 1e-9
+}
+
+spec fn is_beyond(spot: Spot, limit: F64) -> Bool {
+  spot.x.abs() > limit or spot.y.abs() > limit or spot.z.abs() > limit
 }

@@ -59,6 +59,10 @@ fn read_lines(lines: [List<Str>]) -> Route {
     every words in lines { is_in_format(words) }
   }
 
+  // Each panel line gives a panel with a new name, even if it has no holds. So one that's on
+  // another names an earlier panel, and has its origin within the limit.
+  claim if succeeds { gives_panels(lines, lines.size) }
+
   // Each hold line gives one hold, in order, placed on the last panel above it.
   claim if succeeds { lists_holds(lines, lines.size, result.holds) }
 
@@ -73,7 +77,12 @@ fn read_lines(lines: [List<Str>]) -> Route {
   for index, words in lines {
     invariant every done in 0..index { is_in_format(lines[done]) }
     invariant lists_holds(lines, index, draft.holds)
-    invariant is_panel_of(panel_above(lines, index), draft.current_panel)
+    invariant gives_panels(lines, index)
+    invariant every name: Text {
+      identical(draft.panels.get(name), panel_named(lines, index, name))
+    }
+
+    invariant is_panel_of(panel_above(lines, index), draft.panels, draft.current_panel)
     invariant gives_hands(lines, index, "start", draft.start)
     invariant gives_hands(lines, index, "finish", draft.finish)
 
@@ -99,7 +108,19 @@ fn Draft.add_line(edit self, line_number: Size, words: [Str]) {
 
 fn Draft.add_panel(edit self, words: [Str]) {
   claim if succeeds {
-    @current_panel is not none and is_panel_of(words, @current_panel)
+    @current_panel is some((name, surface))
+      and is_panel_of(words, @panels, @current_panel)
+      and not (old @panels).has(name)
+      and (every other: Text {
+        other == name or identical(@panels.get(other), (old @panels).get(other))
+      })
+      and words.size > 2
+      and if words[1] == "on" {
+        (old @panels).get(words[2]) is some(base)
+          and identical(panel_on(words, base), some(surface))
+      } else {
+        identical(panel_at(words), some(surface))
+      }
   }
 
   [name, _, _, _, _, ..] = words else fail panel_usage(words)

@@ -7,10 +7,10 @@ spec fn begins_with(words: [Str], keyword: Str) -> Bool { words.size > 0 and wor
 spec fn is_in_format(words: [Str]) -> Bool {
   match words {
     [] => true
-    ["panel", _, "at", _, _, _] => true
-    ["panel", _, "at", _, _, _, "tilt" | "turn", _] => true
-    ["panel", _, "at", _, _, _, "tilt", _, "turn", _] => true
-    ["panel", _, "at", _, _, _, "turn", _, "tilt", _] => true
+    ["panel", _, "at" | "on", _, _, _] => true
+    ["panel", _, "at" | "on", _, _, _, "tilt" | "turn", _] => true
+    ["panel", _, "at" | "on", _, _, _, "tilt", _, "turn", _] => true
+    ["panel", _, "at" | "on", _, _, _, "turn", _, "tilt", _] => true
     ["hold", _, _, _] | ["hold", _, _, _, "single"] => true
     ["start" | "finish", _, _] => true
     else => false
@@ -35,7 +35,7 @@ spec fn angle_after(words: [Str], keyword: Str) -> Degrees? {
 }
 
 // Reads the words NAME at X Y Z [tilt DEGREES] [turn DEGREES].
-spec fn panel_in(words: [Str]) -> Panel? {
+spec fn panel_at(words: [Str]) -> Panel? {
   Panel {
     x: try length_at(words, 2),
     y: try length_at(words, 3),
@@ -45,10 +45,49 @@ spec fn panel_in(words: [Str]) -> Panel? {
   }
 }
 
-// If there's a current panel, it's the one in these words.
-spec fn is_panel_of(words: [Str], current: (Text, Panel)?) -> Bool {
+// Reads the words NAME on OTHER ACROSS UP [tilt DEGREES] [turn DEGREES]. The claims of `attach` say
+// where that puts it.
+spec fn panel_on(words: [Str], other: Panel) -> Panel? {
+  other.attach(
+    try length_at(words, 3),
+    try length_at(words, 4),
+    try angle_after(words, "tilt"),
+    try angle_after(words, "turn"),
+  )
+}
+
+// The panel that the first `count` lines give this name. One that's on another can only see the
+// lines before its own.
+spec fn panel_named(lines: [List<Str>], count: Int, name: Str) -> Panel? {
+  if not (0 < count <= lines.size) { return none }
+  if not declares_panel(lines[count - 1], name) { return panel_named(lines, count - 1, name) }
+  words = lines[count - 1][1..]
+  if words.size > 2 and words[1] == "on" {
+    panel_on(words, try panel_named(lines, count - 1, words[2]))
+  } else {
+    panel_at(words)
+  }
+}
+
+spec fn declares_panel(words: [Str], name: Str) -> Bool {
+  words.size > 1 and words[0] == "panel" and words[1] == name
+}
+
+// Each panel line among the first `count` gives a panel, with a name that wasn't taken.
+spec fn gives_panels(lines: [List<Str>], count: Int) -> Bool {
+  every i in 0..min(count, lines.size) {
+    if begins_with(lines[i], "panel") {
+      lines[i].size > 1
+        and panel_named(lines, i, lines[i][1]) is none
+        and panel_named(lines, i + 1, lines[i][1]) is not none
+    }
+  }
+}
+
+// If there's a current panel, it's the one that these words name.
+spec fn is_panel_of(words: [Str], panels: Map<Text, Panel>, current: (Text, Panel)?) -> Bool {
   (name, surface) = current else return true
-  begins_with(words, name) and panel_in(words) is some(read) and identical(read, surface)
+  begins_with(words, name) and identical(panels.get(name), some(surface))
 }
 
 // The words are NAME ACROSS UP [single].
@@ -75,7 +114,7 @@ spec fn lists_holds(lines: [List<Str>], count: Int, holds: [Hold]) -> Bool {
   panel_words = panel_above(lines, count - 1)
   holds.size > 0
     and panel_words.size > 0
-    and panel_in(panel_words) is some(surface)
+    and panel_named(lines, count - 1, panel_words[0]) is some(surface)
     and describes_hold(lines[count - 1][1..], panel_words[0], surface, holds[holds.size - 1])
     and lists_holds(lines, count - 1, holds[..holds.size - 1])
 }
