@@ -127,6 +127,7 @@ fn fall_short(route: Route, climber: Climber, smallest: Squared) -> (Outcome, Li
 
   var too_wide: Size = 0, total: i128 = 0
   for at, position in positions {
+    // The count so far is of the positions that are wider than the climber's span.
     invariant too_wide
       == positions[..at].count(each => width(route, each) > climber.span * climber.span)
     invariant too_wide <= total <= at * max_excess
