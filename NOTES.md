@@ -1,7 +1,7 @@
 # Notes
 
 ## Open questions about the spec
-None.
+- Does rule 7 have to hold at the end of a chain of `on` panels that's tens of kilometers long? The number of panels doesn't matter, but sines, cosines and decimals are only good to about 15 digits, so the error grows with the chain's total length, and then passes rule 7's margin. 4,000 panels of 1 km each, folded up and down, end 0.00000002 cm off, which sends a hold that near halfway to the wrong neighbor. Such a file is accepted, since the ticket sets no limit on a chain. Mending it would take a limit, or higher-precision arithmetic.
 
 ## Rules that must always hold
 1. A climber with the reported minimum span can finish. The moves lead from the start to the finish, one hand at a time, and no position is wider than that span, or than the `--span` of a climber who finishes.

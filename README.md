@@ -69,6 +69,7 @@ A route that no span finishes still exits with 1, and lost output with 3.
 | Line | Meaning |
 |-|-|
 | `panel NAME at X Y Z [tilt DEGREES] [turn DEGREES]` | A flat panel whose origin, such as its bottom left corner, is at X Y Z. As you face the wall, X runs right, Y up and Z toward you. |
+| `panel NAME on OTHER ACROSS UP [tilt DEGREES] [turn DEGREES]` | A flat panel whose origin is a spot on the panel OTHER, measured along OTHER's face just as a hold is. |
 | `hold NAME ACROSS UP [single]` | A hold on the last panel named above it, measured along the panel's face from its origin. Both hands can never be on a `single` hold at once. |
 | `start LEFT_HOLD RIGHT_HOLD` | Where the hands start. Name one hold twice to match on it. |
 | `finish LEFT_HOLD RIGHT_HOLD` | Where the hands finish. |
@@ -80,13 +81,29 @@ A route that no span finishes still exits with 1, and lost output with 3.
 
 Time grows with the square of the number of holds: about 10 ms for 1,000, and a second for 10,000. With `--span`, 10,000 take one to five seconds.
 
+### A panel on another panel
+
+This is a 3 m wall, a 2 m overhang on top of it, and an upright headwall on top of that:
+
+    panel base at 0 0 0
+    panel steep on base 0 300 tilt 40
+    panel head on steep 0 200
+
+If you change a panel's place or angles, each panel that's on it follows, and keeps its own angles.
+
+- OTHER is any panel on an earlier line, of either form. Several panels may be on the same one.
+- `tilt` and `turn` mean what they always do, and are 0 if left out. They aren't taken from OTHER, or added to its angles.
+- It's a mistake if no earlier line has a panel named OTHER, or if the origin's X, Y or Z comes out beyond the 100000 cm either way that `at` allows.
+
 ## What's proved
 
 For every file that's accepted, once its lines are split into words:
 
-- Every line is blank or has one of the four forms above, so no misspelled word is passed over.
-- Each `hold` line gives one hold, with its name and its `single` mark, on the last panel above it. That panel has the X, Y, Z, tilt and turn that its line gives.
-- Each hold is at the grid point nearest to its place on the tilted and turned panel, give or take a hundred-thousandth of a step. This takes the library's sine and cosine, and its reading of numbers, as right.
+- Every line is blank or has one of the five forms above, so no misspelled word is passed over.
+- Each `hold` line gives one hold, with its name and its `single` mark, on the last panel above it.
+- Each panel has the tilt and turn that its own line gives, and no two panels share a name. An `at` panel has its line's X, Y and Z.
+- An `on` panel names a panel on an earlier line, and its origin is the spot on that panel that its line gives, give or take a millionth of a step for each panel in the chain. That origin is within 100000 cm on each axis, give or take a hundred-thousandth of a step.
+- Each hold is at the grid point nearest to its place on the tilted and turned panel, measured from that origin, give or take a hundred-thousandth of a step. This and the line above take the library's sine and cosine, and its reading of numbers, as right.
 - The hands start and finish on the holds that are named, left hand first, and no two holds share a name.
 
 For every route, with its holds on the grid, and without `--span`:
@@ -119,11 +136,12 @@ These are only tested:
 
 - Reading the input's bytes, and splitting them into lines, words and comments, which includes refusing a line break that isn't LF or CR LF.
 - That a good file is accepted, and that a bad one gets the right message. The proofs only say what an accepted file looks like, and what it means.
-- That two panels can't share a name, and that a name can't have control characters.
+- That a name can't have control characters.
+- That the tiny errors in the origins of `on` panels don't add up along a chain, which is tried on 100,000 panels that cover 100 m. They can add up over tens of kilometers, as NOTES.md explains.
 - Reading the number after `--span`, and that any route's printed minimum is within the option's limit.
 - The help's text, and the report's, including its numbers, its marks and which hand it says moves.
 - Which of several equally good sequences is shown, and which way a hold goes that's halfway between grid points.
 
 The tests run random walls through the whole command. They compare each hold with a model of the rotations that has no sine or cosine (src/space.tests), and every word of the report with a slow, plain solver (src/model.tests).
 
-The proofs rest on definitions of what the lines mean (src/proofs/route_file.stet), where a hold is (the end of src/panel.stet), the rules of climbing (the end of src/route.stet) and excess (the ends of src/climber.stet and src/excess.stet). The main claims are on `read_lines`, `Panel.locate`, `solve`, `verdict.check` and `main`.
+The proofs rest on definitions of what the lines mean (src/proofs/route_file.stet), where a hold or an origin is (the end of src/panel.stet), the rules of climbing (the end of src/route.stet) and excess (the ends of src/climber.stet and src/excess.stet). The main claims are on `read_lines`, `Panel.locate`, `Panel.attach`, `solve`, `verdict.check` and `main`.
