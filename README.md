@@ -97,30 +97,36 @@ If you change a panel's place or angles, each panel that's on it follows, and ke
 
 ## What's proved
 
+The proofs are about the answer that's worked out. Putting it into the report's words and numbers is only tested.
+
+Distances are between the holds as they lie on the grid, so they can be up to 0.002 cm off the wall that you described. For example, two holds 150 cm apart up a 40 degree overhang need a span of 150.001 cm. The "minimum span" below is the exact one, before it's rounded up for printing.
+
 For every file that's accepted, once its lines are split into words:
 
 - Every line is blank or has one of the five forms above, so no misspelled word is passed over.
 - Each `hold` line gives one hold, with its name and its `single` mark, on the last panel above it.
 - Each panel has the tilt and turn that its own line gives, and no two panels share a name. An `at` panel has its line's X, Y and Z.
-- An `on` panel names a panel on an earlier line, and its origin is the spot on that panel that its line gives, give or take a millionth of a step for each panel in the chain. That origin is within 100000 cm on each axis, give or take a hundred-thousandth of a step.
-- Each hold is at the grid point nearest to its place on the tilted and turned panel, measured from that origin, give or take a hundred-thousandth of a step. This and the line above take the library's sine and cosine, and its reading of numbers, as right.
+- An `on` panel's origin is the spot that its line gives, on a panel from an earlier line, and is within 100000 cm on each axis.
+- Each hold is at the grid point nearest to its place on its tilted and turned panel.
 - The hands start and finish on the holds that are named, left hand first, and no two holds share a name.
 
-For every route, with its holds on the grid, and without `--span`:
+Those places are proved to within 0.00000001 cm, plus 0.000000001 cm for each `on` panel that leads to them. The proofs trust the library's sine and cosine, and its reading of numbers.
 
-- The moves lead from the start to the finish, one hand at a time, and every position fits the span.
-- No sequence of moves finishes with a smaller span, and none finishes with that span in fewer moves.
+For every route, without `--span`:
+
+- The moves lead from the start to the finish, one hand at a time, and every position fits the minimum span.
+- No sequence of moves finishes with a smaller span, and none that fits the minimum span has fewer moves.
 - Both hands are never on one single-hand hold, including at the start and the finish.
 - A route is only called impossible if no span finishes it.
-- The widest stretch is the first position that takes the whole span.
-- Squared distances are exact, and a length is rounded up to the smallest whole number of grid steps that covers it.
+- The widest stretch is the first position that takes the whole minimum span.
+- Squared distances are exact, and rounding a length up gives the smallest multiple of 0.001 cm that covers it.
 - The search always ends.
 
 For every route and every `--span`:
 
-- The minimum span is the route's, and a route is only called impossible if no span finishes it.
+- The minimum span is the same as without `--span`, and a route is only called impossible if no span finishes it.
 - A climber is said to finish exactly when they can, which is exactly when their span is at least the minimum, rounded up to the grid. The moves then fit their span, and no fewer would do.
-- Otherwise the moves finish the route within its minimum span, and the climber can hold just those positions that have no excess. No sequence that fits the minimum span has less excess in all, or as much in fewer moves.
+- If they can't finish, the moves fit the minimum span, and the climber can hold every position in them except those that are too wide. No sequence that fits the minimum span has less excess in all, or as much in fewer moves.
 - What's to spare, the number of stretches that are too wide and their total excess are as defined above. A climber who can't finish always has at least one such stretch.
 - The holds that are out of reach are just those that the climber can't get a hand on, once each and in the file's order.
 - The widest stretch is the first widest position of the moves, no position matches on a single-hand hold, and the searches always end.
@@ -128,8 +134,11 @@ For every route and every `--span`:
 For the command:
 
 - It solves the route in the text that it read, and reports on that solution. With `--span`, it checks that route for the span that it read, and reports on that verdict.
-- Once a route is accepted, it exits with 1 exactly when that route is impossible. It exits with 0 only after printing the help or the whole report, and with 3 exactly when printing fails. After a climber's whole report, it exits with 0 if they finish and with 4 if they can't, and it never exits with 4 otherwise.
+- It exits with 0 only after printing the help or the whole report. With `--span`, that report is of a climber who finishes.
+- Once a route is accepted, it exits with 1 exactly when that route is impossible.
 - It exits with 2 if it finds a mistake in the route's lines, and otherwise only for a wrong command line, or input that can't be read as UTF-8 text.
+- It exits with 3 exactly when printing fails, apart from a closed pipe.
+- It exits with 4 exactly when it has printed the whole report of a climber who can't finish.
 - Parsing, searching and wording the report can't crash, short of running out of memory or failing one check that's made as the program runs: that a sine or a cosine is between -1 and 1.
 
 These are only tested:
@@ -140,6 +149,7 @@ These are only tested:
 - That the tiny errors in the origins of `on` panels don't add up along a chain, which is tried on 100,000 panels that cover 100 m. They can add up over tens of kilometers, as NOTES.md explains.
 - Reading the number after `--span`, and that any route's printed minimum is within the option's limit.
 - The help's text, and the report's, including its numbers, its marks and which hand it says moves.
+- That a closed pipe ends it with 141.
 - Which of several equally good sequences is shown, and which way a hold goes that's halfway between grid points.
 
 The tests run random walls through the whole command. They compare each hold with a model of the rotations that has no sine or cosine (src/space.tests), and every word of the report with a slow, plain solver (src/model.tests).
