@@ -26,3 +26,28 @@ No bug found on any wall that a gym could have.
    - "An `on` panel whose origin works out to exactly 100000 cm is accepted": begin with `panel p0 at 0 0 -100000 turn 180`, and put each panel `on` the last at `100000 0`, with turns of -360 and 180 by turns. Every origin's Z is exactly -100000, but p545 is refused as beyond the limit.
 
 The owner has already settled that the span has no margin for the grid. A setter can see that with round numbers: for two holds 150 cm apart up one panel, `--span 150` is too short by 0.001 cm at 48 of the 91 whole tilts from 0 to 90, such as 20, 30 and 40.
+
+## 2027-01-06, at 1a6e56c
+
+No bug found. This review looked where the one above didn't.
+
+### What was tried
+- 600 random walls of 20 to 90 holds, from no single-hand holds to nothing else, each with no span and five spans. A separate solver that searches every two-hand position agreed with every word of each report, and `stet build` and `stet release` gave the same bytes. The holds were all on the grid, since the review above covered the angles.
+- The same walls with the holds shuffled, the route reversed or the hands exchanged kept their span, excess and number of moves. Moved as a whole, they kept their whole report.
+- Input that comes a byte at a time from a terminal, a socket, a named pipe or a nonblocking pipe. A slow reader of the output, a limit on the output file's size, a full standard error, and signals while it reads or searches.
+- File names that look like options or aren't UTF-8, and other ways to write `--span`. Numbers of a million digits, exponents and spans that could overflow, and decimal commas. Wide, joined and invisible characters in names, and stray line breaks and no-break spaces at either end of a line. Each was read rightly, or refused with exit code 2.
+- 19 layouts of 10,000 holds, chosen to be slow. The slowest took 3.0 s, or 6.6 s with `--span`. That's a little over README.md's "a second" and "one to five seconds", but still the few seconds that the owner asked for. 30,000 holds took 27 s, and 100,000 took 5.5 minutes, which no gym has.
+
+### For the owner to decide
+1. **A single-hand hold that's listed twice can be matched,** so the span can be too small, with no warning. NOTES.md says that two holds at one grid point are still two holds, but README.md doesn't. A setter could do this by listing a hold on a seam under both of its panels, as with `lip` and `lip2` here:
+
+       panel base at 0 0 0
+       hold low 0 200 single
+       hold lip 0 300 single
+       panel head on base 0 300
+       hold lip2 0 0 single
+       hold top 0 100 single
+       start low lip
+       finish lip top
+
+   The span is 100.000 cm, by way of a hand on each, and `--span 150` finishes. Without the `lip2` line it's 200.000 cm, and `--span 150` can't finish. It isn't a bug: one of the ticket's cases starts on two single-hand holds at one point, and expects an answer. So refusing such a file would change that case, but a warning needn't.
