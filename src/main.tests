@@ -499,3 +499,41 @@ test "a mistake in placing a panel on another exits with 2, and gives the line" 
     expect run_command("", input: "{lines}\nstart a a\nfinish a a\n") == refusal(2, message)
   })
 }
+
+// What's on standard error for these groups of holds.
+fn warnings(groups: [Str]) -> Text {
+  groups
+    .map(names => "reach: warning: {names} are at one spot, but count as separate holds\n")
+    .join("")
+}
+
+const seam = """
+  panel base at 0 0 0
+  hold low 0 200 single
+  hold lip 0 300 single
+  panel head on base 0 300
+  hold lip2 0 0 single
+  hold top 0 100 single
+  start low lip
+  finish lip top
+
+  """
+
+test "a single-hand hold that's listed under both panels of a seam gets a warning" with scenarios {
+  stdout = """
+    Minimum arm span: 100.000 cm (exactly the square root of 10000)
+    Widest stretch: 100.000 cm, at the start
+      left hand on low (panel base)
+      right hand on lip (panel base)
+
+     Move  Hand   Left  Right  Stretch (cm)
+    start         low   lip         100.000  <- widest
+        1  right  low   lip2        100.000
+        2  left   lip   lip2          0.000
+        3  right  lip   top         100.000
+
+    """
+  with_tool(() => {
+    expect run_command("", input: seam) == CommandResult { stdout, stderr: warnings(["lip lip2"]) }
+  })
+}
