@@ -501,7 +501,7 @@ test "a mistake in placing a panel on another exits with 2, and gives the line" 
 }
 
 // What's on standard error for these groups of holds.
-fn warnings(groups: [Str]) -> Text {
+fn warnings(groups: [Text]) -> Text {
   groups
     .map(names => "reach: warning: {names} are at one spot, but count as separate holds\n")
     .join("")
@@ -535,5 +535,26 @@ test "a single-hand hold that's listed under both panels of a seam gets a warnin
     """
   with_tool(() => {
     expect run_command("", input: seam) == CommandResult { stdout, stderr: warnings(["lip lip2"]) }
+  })
+}
+
+test "a crowded wall gets just the plain model's warnings, beside its answer" (seed: u64)
+    with scenarios {
+  wall = walls.draw_crowded(seed)
+  route = route_file.parse(wall.text)
+  wall.expect_read_as(route)
+  warned = warnings(model.warned_names(route))
+  with_tool(() => {
+    solved = run_command("", input: wall.text)
+    checked = run_command("--span 0.001", input: wall.text)
+    if model.smallest_span(route) is some(squared) {
+      expect solved.stderr == warned and checked.stderr == warned
+      expect solved.exit_code == 0 and checked.exit_code == if squared <= 1 { 0 } else { 4 }
+      printed.expect_right(route, solved.stdout)
+      printed.expect_right_for(route, 1, checked.stdout)
+    } else {
+      stderr = warned + "reach: no arm span can finish this route\n"
+      expect solved == CommandResult { exit_code: 1, stderr } and checked == solved
+    }
   })
 }

@@ -153,3 +153,16 @@ pub fn least_excess(route: Route, span: Int, limit: Int) -> (Int, Int)? {
 
   best.get(route.finish)
 }
+
+// The names in each warning. The first hold at a point has one, if another hold is there too and
+// any of them is for a single hand.
+pub fn warned_names(route: Route) -> List<Text> {
+  route.holds.filter_map(hold => {
+    here = route.holds.filter(other => other.point == hold.point)
+    if here[0] == hold and here.size >= 2 and here.count(other => other.is_single_hand) >= 1 {
+      some(here.map(other => other.name).join(" "))
+    } else {
+      none
+    }
+  })
+}

@@ -83,6 +83,36 @@ pub fn draw(seed: u64) -> Wall {
   Wall { text: lines.join("\n"), holds, start, finish }
 }
 
+// Draws two to nine holds around eight neighboring grid points. So holds at one point are seldom
+// written alike, and may be farther apart than holds at different ones.
+pub fn draw_crowded(seed: u64) -> Wall {
+  var rng = random.new(seed), lines = List<Text>(), holds = List<PlacedHold>(), panel = "", z = 0.0
+  var names = List.filled_by(2 + rng.below(8), number => "h{number}")
+  rng.shuffle(edit names)
+  for number, name in names {
+    if number == 0 or rng.below(2) == 0 {
+      panel = "p{number}"
+      z = draw_near_grid(edit rng)
+      lines.push("panel {panel} at 0 0 {z}")
+    }
+
+    (x, y) = (draw_near_grid(edit rng), draw_near_grid(edit rng))
+    is_single_hand = rng.below(2) == 0
+    lines.push("  hold {name} {x} {y} {if is_single_hand { "single" } else { "" }}")
+    holds.push(PlacedHold { name, panel, spot: Vector { x, y, z }, is_single_hand })
+  }
+
+  (start, finish) = (draw_position(edit rng, holds), draw_position(edit rng, holds))
+  lines.push("start {names[start.left]} {names[start.right]}")
+  lines.push("finish {names[finish.left]} {names[finish.right]}")
+  Wall { text: lines.join("\n"), holds, start, finish }
+}
+
+// Rounds to 0 or to 0.001 cm.
+fn draw_near_grid(edit rng: random.Rng) -> F64 {
+  F64(100 * rng.below(2) + rng.below(99) - 49) / 100_000
+}
+
 pub fn Wall.expect_read_as(self, route: Route) {
   expect route.start == @start and route.finish == @finish
   expect route.holds.map(hold => (hold.name, hold.panel, hold.is_single_hand))
