@@ -17,6 +17,8 @@
 11. A hold is called out of reach exactly when that climber can't get a hand on it.
 12. When a panel's place or angles change, each panel that's on it follows, and keeps its own angles.
 13. A file that has only `at` panels gives the same report as it did before there were `on` panels.
+14. There's a warning exactly when an accepted file has a single-hand hold that shares its grid point with another hold.
+15. A warning never changes the report or the exit code, even if it can't be written.
 
 ## Other rules
 - The finish names which hand is where: `finish a b` wants the left hand on a and the right on b. The other way round can need a different span.
@@ -31,7 +33,7 @@
 - The origin of an `on` panel isn't rounded to the grid, so a hold is still rounded only once, however many panels lead to it.
 - An `on` panel whose origin works out to exactly 100000 cm is accepted. To allow for floating-point arithmetic, so is one that's up to 0.00000001 cm beyond. The limit holds for a panel with no holds too.
 - A hold that's halfway between grid points may go either way: 0.0625 becomes 0.063, and 0.5005 becomes 0.500. So one spot can land on either of two neighboring points, depending on the panel that it's measured from.
-- Two holds at one grid point are still two holds, so a hand on each isn't a match.
+- Warnings are printed before the search begins, so they come ahead of the report or any other message.
 - No two holds share a name, even on different panels, and nor do two panels. Case matters, and a name can't have control characters. Names have no further limits: they may be of any length, and two that only look alike are different.
 - Lines end with LF or CR LF. Any other line break with text on both sides, such as a lone CR or U+2028, is a mistake, even in a comment.
 - There's exactly one start line and one finish line, anywhere in the file. Only the first mistake that's found is reported.

@@ -95,6 +95,16 @@ If you change a panel's place or angles, each panel that's on it follows, and ke
 - `tilt` and `turn` mean what they always do, and are 0 if left out. They aren't taken from OTHER, or added to its angles.
 - It's a mistake if no earlier line has a panel named OTHER, or if the origin's X, Y or Z comes out beyond the 100000 cm either way that `at` allows.
 
+### Holds at one spot
+
+List each hold once, even on a seam between panels. Two holds at one grid point count as separate holds, so a hand on each isn't a match, and the span can come out too small. For each grid point that has two or more holds, at least one of them `single`, there's a line on standard error:
+
+    reach: warning: lip lip2 are at one spot, but count as separate holds
+
+- It names every hold at that point, in the file's order. Several lines come in the order of their first holds.
+- Any accepted file gets its warnings, even if the moves don't use those holds, or no span finishes. They don't change the report or the exit code.
+- Holds at different grid points get no warning, however close. So a hold that's listed twice goes unnoticed if the two places round to points even 0.001 cm apart.
+
 ## What's proved
 
 The proofs are about the answer that's worked out. Putting it into the report's words and numbers is only tested.

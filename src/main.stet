@@ -9,6 +9,7 @@ import tasks
 import ./climber { Climber }
 import ./report
 import ./route_file
+import ./shared_spots
 import ./solution
 import ./verdict
 
@@ -53,6 +54,9 @@ fn stop(exit: Exit, message: Str) -> u8 {
 }
 
 fn stop_as_impossible() -> u8 { stop(:impossible, "no arm span can finish this route") }
+
+// This doesn't use the log, which would cut a long line short. A write that fails is ignored.
+fn warn(message: Str) { io.print_error("reach: warning: {message}") }
 
 fn print_answer(exit: Exit, text: Str) -> u8 {
   io.with_stdout(print => print(text)) catch e {
@@ -139,6 +143,8 @@ fn main() -> u8 {
     place = if mistake.line_number is some(number) { "line {number}: " } else { "" }
     return stop(:bad_input, place + mistake.message)
   }
+
+  for holds in shared_spots.find(route.holds) { warn(report.describe_shared_spot(holds)) }
 
   if options.climber is some(climber) {
     found = verdict.check(route, climber) else return stop_as_impossible()

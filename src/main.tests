@@ -378,11 +378,11 @@ const headwall = """
   """
 
 // Solves a route, from a file and from standard input.
-fn expect_solved(text: Str, stdout: Str) {
+fn expect_solved(text: Str, stdout: Str, stderr: Str = "") {
   with_tool(() => {
     scenarios.write_file("wall.route", text)
-    expect run_command("wall.route") == CommandResult { stdout }
-    expect run_command("", input: text) == CommandResult { stdout }
+    expect run_command("wall.route") == CommandResult { stdout, stderr }
+    expect run_command("", input: text) == CommandResult { stdout, stderr }
   })
 }
 
@@ -464,16 +464,20 @@ test "a panel's origin is where a hold with the same numbers is" with scenarios 
     start a b
     finish a b
     """
-  expect_solved(text, """
-    Minimum arm span: 0.000 cm (exactly the square root of 0)
-    Widest stretch: 0.000 cm, at the start
-      left hand on a (panel slab)
-      right hand on b (panel fin)
+  expect_solved(
+    text,
+    """
+      Minimum arm span: 0.000 cm (exactly the square root of 0)
+      Widest stretch: 0.000 cm, at the start
+        left hand on a (panel slab)
+        right hand on b (panel fin)
 
-     Move  Hand  Left  Right  Stretch (cm)
-    start        a     b             0.000  <- widest
+       Move  Hand  Left  Right  Stretch (cm)
+      start        a     b             0.000  <- widest
 
-    """)
+      """,
+    stderr: warnings(["a b"]),
+  )
 }
 
 test "a mistake in placing a panel on another exits with 2, and gives the line" with scenarios {
@@ -533,9 +537,7 @@ test "a single-hand hold that's listed under both panels of a seam gets a warnin
         3  right  lip   top         100.000
 
     """
-  with_tool(() => {
-    expect run_command("", input: seam) == CommandResult { stdout, stderr: warnings(["lip lip2"]) }
-  })
+  expect_solved(seam, stdout, stderr: warnings(["lip lip2"]))
 }
 
 test "a crowded wall gets just the plain model's warnings, beside its answer" (seed: u64)
@@ -556,5 +558,76 @@ test "a crowded wall gets just the plain model's warnings, beside its answer" (s
       stderr = warned + "reach: no arm span can finish this route\n"
       expect solved == CommandResult { exit_code: 1, stderr } and checked == solved
     }
+  })
+}
+
+test "a warning names every hold at the point, even if they're out of reach" with scenarios {
+  text = """
+    panel wall at 0 0 0
+    hold z 400 300
+    hold a 0 100
+    hold m 400.0004 300 single
+    hold b 0 220
+    panel roof on wall 0 300 tilt 90
+    hold c 400 0
+    start a a
+    finish a b
+    """
+  stdout = """
+    A span of 100.000 cm can't finish: 1 stretch is too wide, by 20.000 cm in all.
+    Out of reach: z m b c
+    Minimum arm span: 120.000 cm (exactly the square root of 14400)
+    Widest stretch: 120.000 cm, after move 1
+      left hand on a (panel wall)
+      right hand on b (panel wall)
+
+     Move  Hand   Left  Right  Stretch (cm)
+    start         a     a             0.000
+        1  right  a     b           120.000  <- widest, too wide by 20.000
+
+    """
+  with_tool(() => {
+    expect run_command("--span 100", input: text)
+      == CommandResult { exit_code: 4, stdout, stderr: warnings(["z m c"]) }
+  })
+}
+
+// Going by name, by place, or by the second or the single-hand hold would put `b y` first.
+test "warnings come in the order of their first holds" with scenarios {
+  text = """
+    panel wall at 0 0 0
+    hold z 9 9
+    hold b 0 0 single
+    hold y 0 0
+    hold c 9 9 single
+    start z z
+    finish z z
+    """
+  with_tool(() => {
+    expect run_command("", input: text).stderr == warnings(["z c", "b y"])
+  })
+}
+
+test "an impossible route gets its warning too" with scenarios {
+  text = "panel wall at 0 0 0\nhold a 10 100 single\nhold b 10 100 single\nstart a b\nfinish b a\n"
+  stderr = warnings(["a b"]) + "reach: no arm span can finish this route\n"
+  with_tool(() => {
+    for arguments in ["", "--span 100"] {
+      expect run_command(arguments, input: text) == CommandResult { exit_code: 1, stderr }
+    }
+  })
+}
+
+test "a file with a mistake gets no warning" with scenarios {
+  with_tool(() => {
+    expect run_command("", input: seam.replace("finish lip top", "finish top top"))
+      == refusal(2, "line 8: both hands can't be on 'top', which is a single-hand hold")
+  })
+}
+
+test "a warning is whole, however long its names are and in any script" with scenarios {
+  name = "岩\"\\é".repeat(1000)
+  with_tool(() => {
+    expect run_command("", input: seam.replace("lip2", name)).stderr == warnings(["lip {name}"])
   })
 }

@@ -33,6 +33,12 @@ pub fn describe_verdict(route: Route, found: Verdict) -> Text {
   text + describe_moves(route, found.shown, found.climber)
 }
 
+pub fn describe_shared_spot(holds: [Hold]) -> Text {
+  claim never panics
+
+  "{holds.map(hold => hold.name).join(" ")} are at one spot, but count as separate holds"
+}
+
 fn outcome_phrase(outcome: Outcome) -> Text {
   match outcome {
     :finishes(spare) => "finishes, with {grid.centimeters(spare)} cm to spare"

@@ -87,15 +87,14 @@ pub fn draw(seed: u64) -> Wall {
 // written alike, and may be farther apart than holds at different ones.
 pub fn draw_crowded(seed: u64) -> Wall {
   var rng = random.new(seed), lines = List<Text>(), holds = List<PlacedHold>(), panel = "", z = 0.0
-  var names = List.filled_by(2 + rng.below(8), number => "h{number}")
-  rng.shuffle(edit names)
-  for number, name in names {
+  for number in 0..2 + rng.below(8) {
     if number == 0 or rng.below(2) == 0 {
       panel = "p{number}"
       z = draw_near_grid(edit rng)
       lines.push("panel {panel} at 0 0 {z}")
     }
 
+    name = "h{number}"
     (x, y) = (draw_near_grid(edit rng), draw_near_grid(edit rng))
     is_single_hand = rng.below(2) == 0
     lines.push("  hold {name} {x} {y} {if is_single_hand { "single" } else { "" }}")
@@ -103,8 +102,8 @@ pub fn draw_crowded(seed: u64) -> Wall {
   }
 
   (start, finish) = (draw_position(edit rng, holds), draw_position(edit rng, holds))
-  lines.push("start {names[start.left]} {names[start.right]}")
-  lines.push("finish {names[finish.left]} {names[finish.right]}")
+  lines.push("start h{start.left} h{start.right}")
+  lines.push("finish h{finish.left} h{finish.right}")
   Wall { text: lines.join("\n"), holds, start, finish }
 }
 

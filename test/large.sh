@@ -59,3 +59,22 @@ awk 'BEGIN {
 echo "Minimum arm span: 20000.000 cm (exactly the square root of 400000000)" > expected
 "$PROGRAM" route > out
 head -n 1 out | diff expected -
+
+# Every hold is at one of two spots, so each warning has 5,000 names.
+awk 'BEGIN {
+  print "panel wall at 0 0 0"
+  for (i = 0; i < 10000; i++) printf "hold h%d 0 %d single\n", i, i % 2
+  print "start h0 h1"
+  print "finish h9998 h9999"
+}' > route
+
+awk 'BEGIN {
+  for (first = 0; first < 2; first++) {
+    printf "reach: warning:"
+    for (i = first; i < 10000; i += 2) printf " h%d", i
+    print " are at one spot, but count as separate holds"
+  }
+}' > expected
+
+"$PROGRAM" route > out 2> err
+cmp expected err
