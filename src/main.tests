@@ -631,3 +631,23 @@ test "a warning is whole, however long its names are and in any script" with sce
     expect run_command("", input: seam.replace("lip2", name)).stderr == warnings(["lip {name}"])
   })
 }
+
+// Goes up a 1 km overhang and back down by turns. If the count is even, the last origin is exactly
+// the first, so b is just over half a grid step above a.
+fn folded_chain(count: Int) -> Text {
+  var text = "panel p0 at 0 0 0 tilt 60\nhold a 0 0\n"
+  for number in 1..=count {
+    tilt = if number == count { "" } else if number % 2 == 1 { " tilt 240" } else { " tilt 60" }
+    text.add("panel p{number} on p{number - 1} 0 100000{tilt}\n")
+  }
+
+  text + "hold b 0 0.00050002\nstart a a\nfinish a b\n"
+}
+
+test "a chain that's too long is refused at its first panel past the limit" with scenarios {
+  text = folded_chain(each(4000, 12))
+  with_tool(() => {
+    expect run_command("", input: text)
+      == refusal(2, "line 13: the chain is longer than 1000000 cm")
+  })
+}
