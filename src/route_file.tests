@@ -112,6 +112,33 @@ test "an origin may come out at the limit, on each axis and either way, but not 
     == "4: the origin's X, Y or Z comes out beyond 100000 cm either way"
 }
 
+// Each pair of holds is either side of halfway, by just over the hundred-thousandth of a step
+// that's allowed.
+test "a chain keeps its holds at their nearest grid points, or is refused as too long" (seed: u64) {
+  trip = walls.draw_round_trip(seed)
+  last = trip.lengths.size - 1
+  text = trip.text + """
+    panel wall on p{last} 0 0
+      hold a 0.000499989 0.000499989
+      hold b 0.000500011 0.000500011
+    panel roof on p{last} 0 0 tilt 90
+      hold c 0 0.000499989
+      hold d 0 0.000500011
+    start a a
+    finish a a
+    """
+  first_too_long = trip.lengths.find_where(tenths => tenths > 10_000_000)
+  read = parse(text) catch mistake {
+    expect first_too_long is some(index) and mistake.line_number == index + 1
+    expect mistake.message == "the chain is longer than 1000000 cm"
+    return
+  }
+
+  expect read.holds.map(hold => (hold.point.x, hold.point.y, hold.point.z))
+    == [(0, 0, 0), (1, 1, 0), (0, 0, 0), (0, 0, 1)]
+  expect first_too_long is none
+}
+
 test "a byte-order mark, CR LF and tabs are accepted" {
   expect parse("\u{feff}" + corner.replace("\n", "\r\n").replace(" ", "\t")).holds
     == parse(corner).holds

@@ -118,3 +118,33 @@ pub fn Wall.expect_read_as(self, route: Route) {
     == @holds.map(hold => (hold.name, hold.panel, hold.is_single_hand))
   for i, hold in route.holds { expect space.is_nearest(hold.point, @holds[i].spot) }
 }
+
+// The panel lines of a chain that ends exactly where it began, at 0 0 0. Each line's chain length
+// is in tenths of a centimeter, so it's exact, and is never in the band that may go either way.
+pub data RoundTrip { text: Text, lengths: List<Int> }
+
+fn tenths(count: Int) -> Text { (F64(count) / 10).to_fixed(1) }
+
+// Goes out and back up to 2,000 times. The way back is written with other angles, so its errors
+// don't cancel those of the way out, and each lap adds as much again.
+pub fn draw_round_trip(seed: u64) -> RoundTrip {
+  var rng = random.new(seed)
+  size = [3000, 100_000, 700_000][rng.below(3)]  // More could put an origin beyond its own limit.
+  (across, up) = (rng.below(2 * size + 1) - size, rng.below(2 * size + 1) - size)
+  (tilt, turn) = (rng.below(7201) - 3600, rng.below(7201) - 3600)
+  out = "tilt {tenths(tilt)} turn {tenths(turn)}"
+  back = "tilt {tenths(-half_turned(tilt))} turn {tenths(half_turned(turn))}"
+  var trip = RoundTrip { text: "panel p0 at 0 0 0 {out}\n", lengths: [0] }
+  for number in 1..=2 * (1 + rng.below([5, 200, 2000][rng.below(3)])) {
+    angles = if number % 2 == 1 { back } else { out }
+    trip.text.add("panel p{number} on p{number - 1} {tenths(across)} {tenths(up)} {angles}\n")
+    trip.lengths.push(number * (across.abs() + up.abs()))
+  }
+
+  trip
+}
+
+// In tenths of a degree.
+fn half_turned(angle: Int) -> Int {
+  if angle > 0 { angle - 1800 } else { angle + 1800 }
+}
