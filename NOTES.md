@@ -1,7 +1,7 @@
 # Notes
 
 ## Open questions about the spec
-- Does rule 7 have to hold at the end of a chain of `on` panels that's tens of kilometers long? The number of panels doesn't matter, but sines, cosines and decimals are only good to about 15 digits, so the error grows with the chain's total length, and then passes rule 7's margin. 4,000 panels of 1 km each, folded up and down, end 0.00000002 cm off, which sends a hold that near halfway to the wrong neighbor. Such a file is accepted, since the ticket sets no limit on a chain. Mending it would take a limit, or higher-precision arithmetic.
+None.
 
 ## Rules that must always hold
 1. A climber with the reported minimum span can finish. The moves lead from the start to the finish, one hand at a time, and no position is wider than that span, or than the `--span` of a climber who finishes.
@@ -10,7 +10,7 @@
 4. A route is only called impossible if no span at all finishes it.
 5. The stretch that's called the widest is in the moves, and none of them is wider.
 6. Rounding never flips a close call: a hold is rounded to the grid once, distances are straight lines through space that are compared exactly, and the printed span is never too short for the holds on the grid.
-7. Each hold is at the grid point nearest to where the file puts it, on any panel at any angle. Within a hundred-thousandth of a step of halfway, either neighbor will do.
+7. In every accepted file, each hold is at the grid point nearest to where the file puts it, on any panel at any angle, at the end of any chain. Within a hundred-thousandth of a step of halfway, either neighbor will do.
 8. No part of a file is passed over, except a comment.
 9. A climber is said to finish exactly when they can. As a `--span`, the printed minimum span always finishes, and 0.001 cm less never does.
 10. When a climber can't finish, the moves shown are legal apart from the marked stretches, and no sequence that fits the minimum span has less excess in all.
@@ -32,6 +32,7 @@
 - A panel has no edges, and blocks nothing: a hold may be anywhere on its plane, and a reach may pass through it.
 - The origin of an `on` panel isn't rounded to the grid, so a hold is still rounded only once, however many panels lead to it.
 - An `on` panel whose origin works out to exactly 100000 cm is accepted. To allow for floating-point arithmetic, so is one that's up to 0.00000001 cm beyond. The limit holds for a panel with no holds too.
+- A panel whose origin and chain length are both over their limits is refused for its origin.
 - A hold that's halfway between grid points may go either way: 0.0625 becomes 0.063, and 0.5005 becomes 0.500. So one spot can land on either of two neighboring points, depending on the panel that it's measured from.
 - Warnings are printed before the search begins, so they come ahead of the report or any other message.
 - No two holds share a name, even on different panels, and nor do two panels. Case matters, and a name can't have control characters. Names have no further limits: they may be of any length, and two that only look alike are different.

@@ -94,6 +94,7 @@ If you change a panel's place or angles, each panel that's on it follows, and ke
 - OTHER is any panel on an earlier line, of either form. Several panels may be on the same one.
 - `tilt` and `turn` mean what they always do, and are 0 if left out. They aren't taken from OTHER, or added to its angles.
 - It's a mistake if no earlier line has a panel named OTHER, or if the origin's X, Y or Z comes out beyond the 100000 cm either way that `at` allows.
+- It's also a mistake if a panel's chain length is over 1000000 cm, even if it has no holds. An `at` panel's chain length is 0, and an `on` panel's is OTHER's, plus its own ACROSS and UP without their signs. Exactly 1000000 cm is accepted, and up to 0.01 cm more may go either way. The number of panels has no limit.
 
 ### Holds at one spot
 

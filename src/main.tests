@@ -651,3 +651,33 @@ test "a chain that's too long is refused at its first panel past the limit" with
       == refusal(2, "line 13: the chain is longer than 1000000 cm")
   })
 }
+
+test "the longest chain is accepted, and keeps its hold at the nearest grid point" with scenarios {
+  expect_solved(folded_chain(10), """
+    Minimum arm span: 0.001 cm (exactly the square root of 0.000001)
+    Widest stretch: 0.001 cm, after move 1
+      left hand on a (panel p0)
+      right hand on b (panel p10)
+
+     Move  Hand   Left  Right  Stretch (cm)
+    start         a     a             0.000
+        1  right  a     b             0.001  <- widest
+
+    """)
+}
+
+test "panels on the same one don't add to each other's chains" with scenarios {
+  var text = "panel base at 0 0 0\n"
+  for number in 1..=6 { text.add("panel p{number} on base 100000 100000\n") }
+  expect_solved(text + "hold a 0 0\nhold b -30 -40\nstart a a\nfinish b a\n", """
+    Minimum arm span: 50.000 cm (exactly the square root of 2500)
+    Widest stretch: 50.000 cm, after move 1
+      left hand on b (panel p6)
+      right hand on a (panel p6)
+
+     Move  Hand  Left  Right  Stretch (cm)
+    start        a     a             0.000
+        1  left  b     a            50.000  <- widest
+
+    """)
+}

@@ -21,6 +21,22 @@ type OriginCoordinate = F64 where -max_origin <= it <= max_origin
 // but would add up along a chain of panels, so it's carried to the next one.
 type Carry = F64 where -2e-10 <= it <= 2e-10
 
+// Sines and cosines are good to about 15 digits, so an origin's error grows with the length of the
+// chain of panels that leads to it. After 10 km, it's still well inside what `is_nearest` allows.
+pub const max_chain_centimeters = 1_000_000
+
+// A chain's length is a whole number of these tiny units. A float would round more coarsely as the
+// sum grew, and there may be any number of panels.
+const chain_units_per_cm = 1_000_000_000_000
+
+// Decimals that add up to exactly the limit can be read as a hair more, so this allows 0.000001 cm.
+const max_chain_length = max_chain_centimeters * chain_units_per_cm + 1_000_000
+
+type ChainLength = Int where 0 <= it <= max_chain_length
+
+// Why a panel can't be attached to another.
+pub type OverLimit = origin_too_far | chain_too_long
+
 // A panel starts out upright, facing the viewer, with its origin at (x, y, z). It's tilted about
 // its horizontal axis, and then turned about the vertical line through its origin.
 pub data Panel {
@@ -30,6 +46,7 @@ pub data Panel {
   tilt: Degrees,  // Positive overhangs, so 90 is a roof. Negative is a slab.
   turn: Degrees,  // Positive swings the right side toward the viewer.
   carry: (Carry, Carry, Carry) = (0, 0, 0),
+  chain_length: ChainLength = 0,  // Adds up each ACROSS and UP that leads here, without its sign.
 }
 
 // Returns the grid point nearest to a spot that's measured along the panel's face from its origin.
@@ -61,33 +78,42 @@ fn Panel.locate_at_angles(
   Point { x: round_to_grid(x), y: round_to_grid(y), z: round_to_grid(z) }
 }
 
-// Returns a panel with these angles, whose origin is a spot on this one's face, or none if that's
-// too far away. The origin isn't rounded, since the holds on it would then be rounded twice.
+// Returns a panel with these angles, whose origin is a spot on this one's face. The origin isn't
+// rounded, since the holds on it would then be rounded twice.
 pub fn Panel.attach(
   self,
   across: Centimeters,
   up: Centimeters,
   tilt: Degrees,
   turn: Degrees,
-) -> Panel? {
+) -> Panel {
   claim never panics except [Angle.new]
 
   // It keeps its own angles, whatever this panel's are.
-  claim if result is some(panel) { identical(panel.tilt, tilt) and identical(panel.turn, turn) }
+  claim if succeeds {
+    identical(result.tilt, tilt) and identical(result.turn, turn)
+  }
 
-  // Its origin is the spot where a hold would be, and it's refused just when that's too far.
+  // Its origin is the spot where a hold would be, and it's called too far just when it is.
   claim spot_on(self, across, up) is some(spot)
-    and if result is some(panel) {
-      is_same_spot(origin_of(panel), spot) and not is_beyond(origin_of(panel), 100_000.00000001)
-    } else {
-      is_beyond(spot, 100_000.0)
-    }
+    and (if succeeds {
+      is_same_spot(origin_of(result), spot) and not is_beyond(origin_of(result), 100_000.00000001)
+    })
+    and (if fails :origin_too_far { is_beyond(spot, 100_000.0) })
 
   offset = @offset_at_angles(Angle(@tilt), Angle(@turn), across, up)
-  (x, carry_x) = try shift(@x, offset.0)
-  (y, carry_y) = try shift(@y, offset.1)
-  (z, carry_z) = try shift(@z, offset.2)
-  Panel { x, y, z, tilt, turn, carry: (carry_x, carry_y, carry_z) }
+  (x, carry_x) = shift(@x, offset.0)
+  (y, carry_y) = shift(@y, offset.1)
+  (z, carry_z) = shift(@z, offset.2)
+  chain_length = ChainLength.of(@chain_length + chain_units(across) + chain_units(up))
+    else fail OverLimit.chain_too_long
+  Panel { x, y, z, tilt, turn, carry: (carry_x, carry_y, carry_z), chain_length }
+}
+
+// Returns what a length adds to a chain.
+fn chain_units(length: Centimeters) -> ChainLength {
+  (length.abs() * F64(chain_units_per_cm)).to_int(0, max_chain_length)
+    else panic("a length is at most a tenth of the longest chain")
 }
 
 // Returns what to add to the origin to get to a spot. Like `locate_at_angles`, it's apart so that
@@ -107,12 +133,12 @@ fn Panel.offset_at_angles(
   along_face(@carry, tilt, turn, across, up)
 }
 
-// Returns the sum and what its rounding lost, as in Kahan's summation, or none if it's too far.
-fn shift(from: OriginCoordinate, offset: F64) -> (OriginCoordinate, Carry)? {
+// Returns the sum and what its rounding lost, as in Kahan's summation.
+fn shift(from: OriginCoordinate, offset: F64) -> (OriginCoordinate, Carry) {
   proved require offset.abs() <= 300_000.0
   claim never panics
 
-  to = try OriginCoordinate.of(from + offset)
+  to = OriginCoordinate.of(from + offset) else fail OverLimit.origin_too_far
   (to, offset - (to - from))
 }
 

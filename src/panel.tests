@@ -88,17 +88,14 @@ test "any hold is where the model puts it" (panel: Panel, across: Centimeters, u
   check_against_model(panel, across, up)
 }
 
-fn attached(base: Panel, across: Centimeters, up: Centimeters) -> Panel {
-  base.attach(across, up, 0, 0) else panic("the test's panel is too far away")
-}
-
 test "a headwall starts at the top of its overhang, and is upright" {
-  expect attached(angled(30, 0), 10, 200).locate(0, 100)
+  expect angled(30, 0).attach(10, 200, 0, 0).locate(0, 100)
     == Point { x: 10_000, y: 273_205, z: 100_000 }
 }
 
 test "an attached panel's origin isn't rounded" {
-  expect attached(angled(0, 0), 0.0004, 0.0006).locate(0.0004, 0.0006) == Point { x: 1, y: 1, z: 0 }
+  expect angled(0, 0).attach(0.0004, 0.0006, 0, 0).locate(0.0004, 0.0006)
+    == Point { x: 1, y: 1, z: 0 }
 }
 
 test "an attached panel is where the model puts it, unless that's too far, and keeps its angles" (
@@ -109,12 +106,17 @@ test "an attached panel is where the model puts it, unless that's too far, and k
   turn: Degrees,
 ) {
   spot = space.place(Vector { x: base.x, y: base.y, z: base.z }, base.tilt, base.turn, across, up)
-  panel = base.attach(across, up, tilt, turn) else {
-    expect spot.farthest() > 100_000
+  chain_length = F64(base.chain_length) / 1e12 + across.abs() + up.abs()
+  panel = base.attach(across, up, tilt, turn) catch reason {
+    match reason {
+      :origin_too_far => expect spot.farthest() > 100_000
+      :chain_too_long => expect chain_length > 1_000_000
+    }
+
     return
   }
 
-  expect spot.farthest() < 100_000.0000001
+  expect spot.farthest() < 100_000.0000001 and chain_length < 1_000_000.01
   expect panel.tilt == tilt and panel.turn == turn
   expect space.is_nearest(panel.locate(up, across), space.place(spot, tilt, turn, up, across))
 }
@@ -124,24 +126,34 @@ test "an origin may stay exactly at the limit, at any right angles" {
   far = each(-max_centimeters, max_centimeters)
   for angle in -360..=360 by 180 {
     base = Panel { x: 0, y: 0, z: far, tilt: F64(angle), turn: F64(angle) }
-    expect base.attach(each(-far, far), far, 0, 0) is not none
+    expect base.attach(each(-far, far), far, 0, 0) succeeds
   }
 
   roof = Panel { x: 0, y: far, z: 0, tilt: each(-270.0, -90.0, 90.0, 270.0), turn: 0 }
-  expect roof.attach(0, each(-far, far), 0, 0) is not none
+  expect roof.attach(0, each(-far, far), 0, 0) succeeds
 }
 
 // Each sum rounds the same way, so a plain running total ends nearly a thousandth of a step off.
 test "a long chain of panels doesn't drift, on any axis" {
   (tilt, turn, axis) = each((90.0, -90.0, 0), (0.0, 0.0, 1), (90.0, 0.0, 2))
   var panel = Panel { x: 90_000, y: 90_000, z: 90_000, tilt, turn }
-  for _ in 0..100_000 {
-    panel = panel.attach(0, 0.1, tilt, turn) else panic("it's at the limit")
-  }
+  for _ in 0..100_000 { panel = panel.attach(0, 0.1, tilt, turn) }
 
   // These are two hundred-thousandths of a step either side of halfway.
   for (up, steps) in [(0.00049998, 100_000_000), (0.00050002, 100_000_001)] {
     Point { x, y, z } = panel.locate(0, up)
     expect [x, y, z][axis] == steps
   }
+}
+
+// As floats, 3.2 is a little too large, and 0.3 and 9.7 are a little too small.
+test "many short panels may add up to exactly the longest chain, but no more" {
+  (across, up, count) = each((0.0, 3.2, 312_500), (0.3, 9.7, 100_000))
+  var panel = angled(0, 0)
+  for _ in 0..count / 2 {
+    panel = panel.attach(across, up, 0, 0).attach(-across, -up, 0, 0)
+  }
+
+  expect panel.attach(0, 0, 0, 0) succeeds
+  expect panel.attach(0, 0.010001, 0, 0) fails :chain_too_long
 }

@@ -167,9 +167,22 @@ fn panel_usage(words: [Str]) -> BadLine {
 fn Draft.attach_to(self, other: Str, across: Str, up: Str, tilt: Str, turn: Str) -> Panel {
   base = @panels.get(other)
     else fail BadLine { message: "there's no panel named '{other}' on an earlier line" }
-  limit = panel.max_centimeters
-  base.attach(parse_length(across), parse_length(up), parse_angle(tilt), parse_angle(turn))
-    else fail BadLine { message: "the origin's X, Y or Z comes out beyond {limit} cm either way" }
+  base.attach(
+    parse_length(across),
+    parse_length(up),
+    parse_angle(tilt),
+    parse_angle(turn),
+  ) catch panel.OverLimit(reason) {
+    fail BadLine { message: over_limit_message(reason) }
+  }
+}
+
+fn over_limit_message(reason: panel.OverLimit) -> Text {
+  match reason {
+    :origin_too_far =>
+      "the origin's X, Y or Z comes out beyond {panel.max_centimeters} cm either way"
+    :chain_too_long => "the chain is longer than {panel.max_chain_centimeters} cm"
+  }
 }
 
 fn Draft.add_hold(edit self, words: [Str]) {

@@ -112,6 +112,35 @@ test "an origin may come out at the limit, on each axis and either way, but not 
     == "4: the origin's X, Y or Z comes out beyond 100000 cm either way"
 }
 
+// Below the panel p, these make a chain of exactly 1000000 cm, which ends on line 7.
+const longest_chain = """
+  panel p1 on p 100000 -100000
+  panel p2 on p1 -100000 100000
+  panel p3 on p2 100000 -100000
+  panel p4 on p3 -100000 100000
+  panel p5 on p4 100000 -100000
+
+  """
+
+test "a chain counts each ACROSS and UP without its sign, even for a panel with no holds" {
+  expect mistake_in_line(longest_chain + "panel p6 on p5 " + each("-1 0", "0 1", "-0.006 0.006"))
+    == "8: the chain is longer than 1000000 cm"
+}
+
+test "a chain doesn't count holds, or panels that don't lead to it" {
+  rest = each(
+    "hold b 100000 100000",
+    "panel q on p4 100000 100000",
+    "panel q at 100000 0 0\npanel r on q -100000 100000",
+  )
+  expect mistake_in_line(longest_chain + rest) == "no mistake"
+}
+
+test "a panel that's past both limits is refused for its origin" {
+  expect mistake_in_line(longest_chain + "panel p6 on p5 1 0")
+    == "8: the origin's X, Y or Z comes out beyond 100000 cm either way"
+}
+
 // Each pair of holds is either side of halfway, by just over the hundred-thousandth of a step
 // that's allowed.
 test "a chain keeps its holds at their nearest grid points, or is refused as too long" (seed: u64) {

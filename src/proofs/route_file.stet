@@ -53,7 +53,9 @@ spec fn panel_on(words: [Str], other: Panel) -> Panel? {
     try length_at(words, 4),
     try angle_after(words, "tilt"),
     try angle_after(words, "turn"),
-  )
+  ) catch _ {
+    return none
+  }
 }
 
 // The panel that the first `count` lines give this name. One that's on another can only see the
