@@ -29,7 +29,7 @@ None.
 - Among equally good sequences, the order of the holds in the file decides, so a file and a span always give the same answer.
 - Giving `--span` twice is a mistake in the command line.
 - A climber may go on past the finish, so a hold beyond it can be in reach.
-- A panel has no edges, and blocks nothing: a hold may be anywhere on its plane, and a reach may pass through it.
+- A panel has no edges: a hold may be anywhere on its plane.
 - The origin of an `on` panel isn't rounded to the grid, so a hold is still rounded only once, however many panels lead to it.
 - An `on` panel whose origin works out to exactly 100000 cm is accepted. To allow for floating-point arithmetic, so is one that's up to 0.00000001 cm beyond. The limit holds for a panel with no holds too.
 - A panel whose origin and chain length are both over their limits is refused for its origin.

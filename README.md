@@ -79,6 +79,10 @@ A route that no span finishes still exits with 1, and lost output with 3.
 - Lengths are centimeters, from -100000 to 100000, and may have decimals. Each hold is placed with floating-point arithmetic and rounded once, to a grid of 0.001 cm. That changes a distance by less than 0.002 cm, and all comparisons after it are exact.
 - A name is one word, and `#` begins a comment.
 
+A file has no end mark, so one that's cut short may be accepted, and give a wrong span: a last line of `hold b 0 150` that's cut to `hold b 0 15` is still a hold. Put the start and finish last, so that a file that loses either line is refused. A cut inside the very last name can still get by, if what's left names another hold.
+
+Panels block nothing: a reach is the straight line between two holds, even through a panel. Holds on opposite faces of a 20 cm fin are 20 cm apart, however far away its edge is. So a real climber may need more than the reported span around a fin or an outside corner.
+
 Time grows with the square of the number of holds: about 10 ms for 1,000, and a second for 10,000. With `--span`, 10,000 take one to five seconds.
 
 ### A panel on another panel

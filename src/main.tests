@@ -681,3 +681,26 @@ test "panels on the same one don't add to each other's chains" with scenarios {
 
     """)
 }
+
+test "a reach may pass through a fin, and a file may end with a hold and no line end"
+    with scenarios {
+  text = """
+    start a a
+    finish a b
+    panel front at 0 0 0
+    hold a 0 100
+    panel back at 400 0 -20 turn 180
+    hold b 400 100
+    """
+  expect_solved(text + each("", "\n"), """
+    Minimum arm span: 20.000 cm (exactly the square root of 400)
+    Widest stretch: 20.000 cm, after move 1
+      left hand on a (panel front)
+      right hand on b (panel back)
+
+     Move  Hand   Left  Right  Stretch (cm)
+    start         a     a             0.000
+        1  right  a     b            20.000  <- widest
+
+    """)
+}
