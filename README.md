@@ -122,6 +122,7 @@ For every file that's accepted, once its lines are split into words:
 - Each `hold` line gives one hold, with its name and its `single` mark, on the last panel above it.
 - Each panel has the tilt and turn that its own line gives, and no two panels share a name. An `at` panel has its line's X, Y and Z.
 - An `on` panel's origin is the spot that its line gives, on a panel from an earlier line, and is within 100000 cm on each axis.
+- Each panel's chain length is added up as described above, to within 0.00000001 cm for each `on` panel, and that sum is at most 1000000.01 cm.
 - Each hold is at the grid point nearest to its place on its tilted and turned panel.
 - The hands start and finish on the holds that are named, left hand first, and no two holds share a name.
 
@@ -149,6 +150,7 @@ For every route and every `--span`:
 For the command:
 
 - It solves the route in the text that it read, and reports on that solution. With `--span`, it checks that route for the span that it read, and reports on that verdict.
+- Once a route is accepted, and only then, it warns of every single-hand hold that shares its grid point, and of no other point. Each warning is for all the holds there, in the file's order.
 - It exits with 0 only after printing the help or the whole report. With `--span`, that report is of a climber who finishes.
 - Once a route is accepted, it exits with 1 exactly when that route is impossible.
 - It exits with 2 if it finds a mistake in the route's lines, and otherwise only for a wrong command line, or input that can't be read as UTF-8 text.
@@ -161,7 +163,8 @@ These are only tested:
 - Reading the input's bytes, and splitting them into lines, words and comments, which includes refusing a line break that isn't LF or CR LF.
 - That a good file is accepted, and that a bad one gets the right message. The proofs only say what an accepted file looks like, and what it means.
 - That a name can't have control characters.
-- That the tiny errors in the origins of `on` panels don't add up along a chain, which is tried on 100,000 panels that cover 100 m. They can add up over tens of kilometers, as NOTES.md explains.
+- That the tiny errors in the origins of `on` panels don't add up along a chain to more than 0.00000001 cm. That's tried on 100,000 panels that cover 100 m, and on chains of up to the full 1000000 cm that fold back on themselves.
+- A warning's words, that the warnings come once each and in order, and that one that can't be written changes nothing else.
 - Reading the number after `--span`, and that any route's printed minimum is within the option's limit.
 - The help's text, and the report's, including its numbers, its marks and which hand it says moves.
 - That a closed pipe ends it with 141.

@@ -96,6 +96,23 @@ fn main() -> u8 {
     any verdict.check(checked, _) returned answer { identical(checked, route) and answer == found }
   }
 
+  // Each route that's read is looked over for shared spots, and each of those gets one warning.
+  claim before shared_spots.find(holds) {
+    any route_file.parse(_) returned read { read.holds == holds }
+  }
+
+  claim after route_file.parse(_) returned _ { shared_spots.find returned _ }
+  claim every shared_spots.find(_) returned groups { warn.calls.size == groups.size }
+  claim before warn(message) {
+    any report.describe_shared_spot(_) returned text { text == message }
+  }
+
+  claim before report.describe_shared_spot(holds) {
+    any shared_spots.find(_) returned groups {
+      groups.get(warn.calls.size) is some(next) and next == holds
+    }
+  }
+
   // Main chooses every exit code, from these five.
   claim tasks.Exit.quit never called
   claim result <= 4

@@ -101,6 +101,14 @@ pub fn Panel.attach(
     })
     and (if fails :origin_too_far { is_beyond(spot, 100_000.0) })
 
+  // Its chain is longer by ACROSS and UP, and it's called too long just when it is.
+  spec chain = chain_centimeters(self) + across.abs() + up.abs()
+  claim if succeeds {
+    (chain_centimeters(result) - chain).abs() <= 1e-8 and chain_centimeters(result) <= 1_000_000.01
+  }
+
+  claim if fails :chain_too_long { chain > 1_000_000.0 }
+
   offset = @offset_at_angles(Angle(@tilt), Angle(@turn), across, up)
   (x, carry_x) = shift(@x, offset.0)
   (y, carry_y) = shift(@y, offset.1)
@@ -112,6 +120,9 @@ pub fn Panel.attach(
 
 // Returns what a length adds to a chain.
 fn chain_units(length: Centimeters) -> ChainLength {
+  claim never panics
+  claim (F64(result) / 1e12 - length.abs()).abs() <= 1e-10
+
   (length.abs() * F64(chain_units_per_cm)).to_int(0, max_chain_length)
     else panic("a length is at most a tenth of the longest chain")
 }
@@ -228,3 +239,5 @@ spec fn is_same_spot(a: Spot, b: Spot) -> Bool {
 spec fn is_beyond(spot: Spot, limit: F64) -> Bool {
   spot.x.abs() > limit or spot.y.abs() > limit or spot.z.abs() > limit
 }
+
+spec fn chain_centimeters(panel: Panel) -> F64 { F64(panel.chain_length) / 1e12 }

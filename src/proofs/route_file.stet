@@ -42,6 +42,7 @@ spec fn panel_at(words: [Str]) -> Panel? {
     z: try length_at(words, 4),
     tilt: try angle_after(words, "tilt"),
     turn: try angle_after(words, "turn"),
+    chain_length: 0,
   }
 }
 
