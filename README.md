@@ -164,7 +164,7 @@ These are only tested:
 - That a good file is accepted, and that a bad one gets the right message. The proofs only say what an accepted file looks like, and what it means.
 - That a name can't have control characters.
 - That the tiny errors in the origins of `on` panels don't add up along a chain to more than 0.00000001 cm. That's tried on 100,000 panels that cover 100 m, and on chains of up to the full 1000000 cm that fold back on themselves.
-- A warning's words, that the warnings come once each and in order, and that one that can't be written changes nothing else.
+- Wording the warnings and writing them to standard error, that they come once each and in order, and that one that can't be written changes nothing else.
 - Reading the number after `--span`, and that any route's printed minimum is within the option's limit.
 - The help's text, and the report's, including its numbers, its marks and which hand it says moves.
 - That a closed pipe ends it with 141.
