@@ -1,18 +1,6 @@
 // The arguments, the help, and where the input and the output go.
 import server/scenarios { CommandResult, run_command, start_command }
-import ../main { one_move, with_tool }
-
-const one_move_report = """
-  Minimum arm span: 50.000 cm (exactly the square root of 2500)
-  Widest stretch: 50.000 cm, after move 1
-    left hand on b (panel p)
-    right hand on a (panel p)
-
-   Move  Hand  Left  Right  Stretch (cm)
-  start        a     a             0.000
-      1  left  b     a            50.000  <- widest
-
-  """
+import ../main { one_move, one_move_report, with_tool }
 
 test "it reads a file or standard input" with scenarios {
   with_tool(() => {
@@ -62,23 +50,15 @@ test "a second span is a mistake, so it can't hide a wrong one" with scenarios {
   })
 }
 
-test "the help gives the format" with scenarios {
+test "the help explains the format, the span and exit code 4" with scenarios {
   with_tool(() => {
-    expect run_command("--help").stdout.contains("hold NAME ACROSS UP [single]")
-  })
-}
+    printed = run_command("--help").stdout
+    expect printed.contains("hold NAME ACROSS UP [single]")
 
-test "the help explains the span, and exit code 4" with scenarios {
-  with_tool(() => {
-    help = run_command("--help").stdout.words().list().join(" ")
-    expect help.contains("--span CM") and help.contains("4 if the climber in --span can't finish")
-  })
-}
-
-test "the help explains a panel that's on another" with scenarios {
-  with_tool(() => {
-    help = run_command("--help").stdout.words().list().join(" ")
+    // These may be wrapped.
+    help = printed.words().list().join(" ")
     expect help.contains("panel NAME on OTHER ACROSS UP [tilt DEGREES] [turn DEGREES]")
     expect help.contains("has its origin where a hold at ACROSS UP would be on OTHER")
+    expect help.contains("--span CM") and help.contains("4 if the climber in --span can't finish")
   })
 }

@@ -1,6 +1,11 @@
 // What a route file may look like, and how a mistake in one is reported.
-import server/scenarios { run_command }
-import ../main { one_move, refusal, with_tool }
+import server/scenarios { CommandResult, run_command }
+import ../main { expect_result, one_move, one_move_report, refusal, with_tool }
+
+test "a file may end with a hold, with or without a line end" with scenarios {
+  text = "start a a\nfinish b a\npanel p at 0 0 0\nhold a 0 0\nhold b 30 40" + each("", "\n")
+  expect_result("", text, CommandResult { stdout: one_move_report })
+}
 
 test "bad input exits with 2" with scenarios {
   with_tool(() => {

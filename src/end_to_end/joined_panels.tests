@@ -1,6 +1,6 @@
 // Panels that are on other panels, and the limits on their origins and chains.
-import server/scenarios { run_command }
-import ../main { expect_checked, expect_solved, refusal, warnings, with_tool }
+import server/scenarios { CommandResult, run_command }
+import ../main { expect_result, refusal, warnings, with_tool }
 
 const headwall = """
   panel base at 0 0 0
@@ -17,7 +17,7 @@ const headwall = """
   """
 
 test "a headwall stands on an overhang, which stands on a wall" with scenarios {
-  expect_solved(headwall, """
+  stdout = """
     Minimum arm span: 90.321 cm (exactly the square root of 8157.719017)
     Widest stretch: 90.321 cm, after move 4
       left hand on e (panel steep)
@@ -31,11 +31,13 @@ test "a headwall stands on an overhang, which stands on a wall" with scenarios {
         4  right  e     top          90.321  <- widest
         5  left   top   top           0.000
 
-    """)
+    """
+  expect_result("", headwall, CommandResult { stdout })
 }
 
 test "the headwall follows when the overhang's angle changes" with scenarios {
-  expect_checked("80", headwall.replace("tilt 40", "tilt 20"), 4, """
+  text = headwall.replace("tilt 40", "tilt 20")
+  stdout = """
     A span of 80.000 cm can't finish: 4 stretches are too wide, by 40.461 cm in all.
     Out of reach: c d e top
     Minimum arm span: 93.718 cm (exactly the square root of 8782.940602)
@@ -51,7 +53,8 @@ test "the headwall follows when the overhang's angle changes" with scenarios {
         4  right  e     top          93.718  <- widest, too wide by 13.718
         5  left   top   top           0.000
 
-    """)
+    """
+  expect_result("--span 80", text, CommandResult { exit_code: 4, stdout })
 }
 
 test "several panels may be on one, and on one that's turned" with scenarios {
@@ -69,7 +72,7 @@ test "several panels may be on one, and on one that's turned" with scenarios {
     start a a
     finish d e
     """
-  expect_solved(text, """
+  stdout = """
     Minimum arm span: 83.667 cm (exactly the square root of 7000)
     Widest stretch: 83.667 cm, after move 3
       left hand on d (panel cap)
@@ -82,7 +85,8 @@ test "several panels may be on one, and on one that's turned" with scenarios {
         3  left   d     c            83.667  <- widest
         4  right  d     e            54.040
 
-    """)
+    """
+  expect_result("", text, CommandResult { stdout })
 }
 
 test "a panel's origin is where a hold with the same numbers is" with scenarios {
@@ -94,20 +98,17 @@ test "a panel's origin is where a hold with the same numbers is" with scenarios 
     start a b
     finish a b
     """
-  expect_solved(
-    text,
+  stdout = """
+    Minimum arm span: 0.000 cm (exactly the square root of 0)
+    Widest stretch: 0.000 cm, at the start
+      left hand on a (panel slab)
+      right hand on b (panel fin)
+
+     Move  Hand  Left  Right  Stretch (cm)
+    start        a     b             0.000  <- widest
+
     """
-      Minimum arm span: 0.000 cm (exactly the square root of 0)
-      Widest stretch: 0.000 cm, at the start
-        left hand on a (panel slab)
-        right hand on b (panel fin)
-
-       Move  Hand  Left  Right  Stretch (cm)
-      start        a     b             0.000  <- widest
-
-      """,
-    stderr: warnings(["a b"]),
-  )
+  expect_result("", text, CommandResult { stdout, stderr: warnings(["a b"]) })
 }
 
 test "a mistake in placing a panel on another exits with 2, and gives the line" with scenarios {
@@ -155,7 +156,7 @@ test "a chain that's too long is refused at its first panel past the limit" with
 }
 
 test "the longest chain is accepted, and keeps its hold at the nearest grid point" with scenarios {
-  expect_solved(folded_chain(10), """
+  stdout = """
     Minimum arm span: 0.001 cm (exactly the square root of 0.000001)
     Widest stretch: 0.001 cm, after move 1
       left hand on a (panel p0)
@@ -165,13 +166,15 @@ test "the longest chain is accepted, and keeps its hold at the nearest grid poin
     start         a     a             0.000
         1  right  a     b             0.001  <- widest
 
-    """)
+    """
+  expect_result("", folded_chain(10), CommandResult { stdout })
 }
 
 test "panels on the same one don't add to each other's chains" with scenarios {
   var text = "panel base at 0 0 0\n"
   for number in 1..=6 { text.add("panel p{number} on base 100000 100000\n") }
-  expect_solved(text + "hold a 0 0\nhold b -30 -40\nstart a a\nfinish b a\n", """
+  text.add("hold a 0 0\nhold b -30 -40\nstart a a\nfinish b a\n")
+  stdout = """
     Minimum arm span: 50.000 cm (exactly the square root of 2500)
     Widest stretch: 50.000 cm, after move 1
       left hand on b (panel p6)
@@ -181,5 +184,6 @@ test "panels on the same one don't add to each other's chains" with scenarios {
     start        a     a             0.000
         1  left  b     a            50.000  <- widest
 
-    """)
+    """
+  expect_result("", text, CommandResult { stdout })
 }

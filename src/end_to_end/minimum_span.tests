@@ -1,6 +1,6 @@
 // The minimum span and its moves, without --span.
-import server/scenarios { run_command }
-import ../main { expect_solved, refusal, with_tool }
+import server/scenarios { CommandResult, run_command }
+import ../main { expect_result, refusal, with_tool }
 import ../model
 import ../printed
 import ../route_file
@@ -31,8 +31,7 @@ test "the span reaches across to a left wall, a panel past a roof and a box" wit
   })
 }
 
-test "a reach may pass through a fin, and a file may end with a hold and no line end"
-    with scenarios {
+test "a reach may pass through a fin" with scenarios {
   text = """
     start a a
     finish a b
@@ -40,8 +39,9 @@ test "a reach may pass through a fin, and a file may end with a hold and no line
     hold a 0 100
     panel back at 400 0 -20 turn 180
     hold b 400 100
+
     """
-  expect_solved(text + each("", "\n"), """
+  stdout = """
     Minimum arm span: 20.000 cm (exactly the square root of 400)
     Widest stretch: 20.000 cm, after move 1
       left hand on a (panel front)
@@ -51,7 +51,8 @@ test "a reach may pass through a fin, and a file may end with a hold and no line
     start         a     a             0.000
         1  right  a     b            20.000  <- widest
 
-    """)
+    """
+  expect_result("", text, CommandResult { stdout })
 }
 
 test "an impossible route exits with 1" with scenarios {

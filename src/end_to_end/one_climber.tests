@@ -1,6 +1,6 @@
 // The verdict for the climber in --span.
-import server/scenarios { run_command }
-import ../main { expect_checked, refusal, with_tool }
+import server/scenarios { CommandResult, run_command }
+import ../main { expect_result, refusal, with_tool }
 import ../model
 import ../printed
 import ../route_file
@@ -32,7 +32,7 @@ test "a climber who finishes takes the fewest moves for their span" with scenari
     start a b
     finish e top
     """
-  expect_checked("136", text, 0, """
+  stdout = """
     A span of 136.000 cm finishes, with 46.557 cm to spare.
     Out of reach: spare
     Minimum arm span: 89.443 cm (exactly the square root of 8000)
@@ -46,7 +46,8 @@ test "a climber who finishes takes the fewest moves for their span" with scenari
         2  right  d     top         110.000
         3  left   e     top          50.000
 
-    """)
+    """
+  expect_result("--span 136", text, CommandResult { stdout })
 }
 
 test "a climber who can't finish is shown each stretch that's too wide" with scenarios {
@@ -66,7 +67,7 @@ test "a climber who can't finish is shown each stretch that's too wide" with sce
     start a b
     finish i j
     """
-  expect_checked("100", text, 4, """
+  stdout = """
     A span of 100.000 cm can't finish: 2 stretches are too wide, by 30.000 cm in all.
     Out of reach: d e f g h i j
     Minimum arm span: 120.000 cm (exactly the square root of 14400)
@@ -84,7 +85,8 @@ test "a climber who can't finish is shown each stretch that's too wide" with sce
         6  left   i     h            55.000
         7  right  i     j           110.000  <- too wide by 10.000
 
-    """)
+    """
+  expect_result("--span 100", text, CommandResult { exit_code: 4, stdout })
 }
 
 test "the moves fit the minimum span, though one wider stretch would have less excess"
@@ -99,7 +101,7 @@ test "the moves fit the minimum span, though one wider stretch would have less e
     start b a
     finish c d
     """
-  expect_checked("100", text, 4, """
+  stdout = """
     A span of 100.000 cm can't finish: 2 stretches are too wide, by 38.538 cm in all.
     Out of reach: mid c d
     Minimum arm span: 119.269 cm (exactly the square root of 14225)
@@ -113,7 +115,8 @@ test "the moves fit the minimum span, though one wider stretch would have less e
         2  left   c     mid         119.269  <- too wide by 19.269
         3  right  c     d            50.000
 
-    """)
+    """
+  expect_result("--span 100", text, CommandResult { exit_code: 4, stdout })
 }
 
 test "a start that's too wide puts every hold out of reach" with scenarios {
@@ -125,7 +128,7 @@ test "a start that's too wide puts every hold out of reach" with scenarios {
     start a b
     finish a b
     """
-  expect_checked("99.5", text, 4, """
+  stdout = """
     A span of 99.500 cm can't finish: 1 stretch is too wide, by 20.500 cm in all.
     Out of reach: a b c
     Minimum arm span: 120.000 cm (exactly the square root of 14400)
@@ -136,7 +139,8 @@ test "a start that's too wide puts every hold out of reach" with scenarios {
      Move  Hand  Left  Right  Stretch (cm)
     start        a     b           120.000  <- widest, too wide by 20.500
 
-    """)
+    """
+  expect_result("--span 99.5", text, CommandResult { exit_code: 4, stdout })
 }
 
 const diagonal = """
@@ -149,7 +153,7 @@ const diagonal = """
   """
 
 test "the printed minimum span finishes" with scenarios {
-  expect_checked("141.422", diagonal, 0, """
+  stdout = """
     A span of 141.422 cm finishes, with 0.000 cm to spare.
     Minimum arm span: 141.422 cm (exactly the square root of 20000)
     Widest stretch: 141.422 cm, after move 1
@@ -160,11 +164,12 @@ test "the printed minimum span finishes" with scenarios {
     start        a     b            30.000
         1  left  top   b           141.422  <- widest
 
-    """)
+    """
+  expect_result("--span 141.422", diagonal, CommandResult { stdout })
 }
 
 test "0.001 cm less than the printed minimum doesn't finish" with scenarios {
-  expect_checked("141.421", diagonal, 4, """
+  stdout = """
     A span of 141.421 cm can't finish: 1 stretch is too wide, by 0.001 cm in all.
     Out of reach: top
     Minimum arm span: 141.422 cm (exactly the square root of 20000)
@@ -176,7 +181,8 @@ test "0.001 cm less than the printed minimum doesn't finish" with scenarios {
     start        a     b            30.000
         1  left  top   b           141.422  <- widest, too wide by 0.001
 
-    """)
+    """
+  expect_result("--span 141.421", diagonal, CommandResult { exit_code: 4, stdout })
 }
 
 // The two holds are about as far apart as a file can put them.

@@ -1,6 +1,6 @@
 // The warning for a single-hand hold that shares its grid point.
 import server/scenarios { CommandResult, run_command }
-import ../main { expect_solved, refusal, warnings, with_tool }
+import ../main { expect_result, refusal, warnings, with_tool }
 import ../model
 import ../printed
 import ../route_file
@@ -32,7 +32,7 @@ test "a single-hand hold that's listed under both panels of a seam gets a warnin
         3  right  lip   top         100.000
 
     """
-  expect_solved(seam, stdout, stderr: warnings(["lip lip2"]))
+  expect_result("", seam, CommandResult { stdout, stderr: warnings(["lip lip2"]) })
 }
 
 test "a crowded wall gets just the plain model's warnings, beside its answer" (seed: u64)
@@ -81,10 +81,8 @@ test "a warning names every hold at the point, even if they're out of reach" wit
         1  right  a     b           120.000  <- widest, too wide by 20.000
 
     """
-  with_tool(() => {
-    expect run_command("--span 100", input: text)
-      == CommandResult { exit_code: 4, stdout, stderr: warnings(["z m c"]) }
-  })
+  stderr = warnings(["z m c"])
+  expect_result("--span 100", text, CommandResult { exit_code: 4, stdout, stderr })
 }
 
 // Going by name, by place, or by the second or the single-hand hold would put `b y` first.
