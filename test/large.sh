@@ -4,6 +4,8 @@
 # Comments pad the file to 3 MB, so that it takes many reads.
 set -eu
 
+. "$(dirname "$0")/helpers.sh"
+
 awk 'BEGIN {
   print "panel roof at 0 0 0 tilt 90 turn 90"
   for (i = 0; i < 10000; i++) printf "hold h%d 0 %d.%03d #%300d\n", i, i * 9, (i >= 7000), i
@@ -23,9 +25,7 @@ cat route | "$PROGRAM" | cmp out -
 
 # Runs the program with a span, and checks the exit code and the first line.
 expect_verdict() {
-  code=0
-  "$PROGRAM" --span "$1" route > out || code=$?
-  [ "$code" = "$2" ] || { echo "expected exit code $2, but got $code"; exit 1; }
+  expect_exit "$2" --span "$1" route > out
   echo "A span of $1 cm $3." > expected
   head -n 1 out | diff expected -
 }
