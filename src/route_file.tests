@@ -299,6 +299,30 @@ test "only the first mistake that's found is reported" {
     == "3: both hands can't be on 'a', which is a single-hand hold"
 }
 
+// Each line has the mistake that's named, and others that it outranks.
+test "a panel line with several mistakes is refused for the one that ranks first" {
+  (line, named) = each(
+    ("p at x y", "expected: panel NAME at"),
+    ("p at x y z tilt", "expected: panel NAME at"),
+    ("\u{1b} on missing x y turn b turn b", "expected: panel NAME on"),
+    ("p onto x y z", "there's already a panel named 'p'"),
+    ("p on missing x y", "there's already a panel named 'p'"),
+    ("\u{1b} onto x y z", "a name can't have control characters"),
+    ("\u{1b} at x y z", "a name can't have control characters"),
+    ("q onto x y z tilt a", ", or panel NAME on"),
+    ("q at x y z tilt a", "found 'x'"),
+    ("q at 0 y z tilt a", "found 'y'"),
+    ("q at 0 0 z tilt a", "found 'z'"),
+    ("q at 0 0 0 turn b tilt a", "found 'a'"),
+    ("q on missing x y tilt a", "there's no panel named 'missing'"),
+    ("q on far x y tilt a", "found 'x'"),
+    ("q on far 1 y tilt a", "found 'y'"),
+    ("q on far 1 0 turn b tilt a", "found 'a'"),
+    ("q on far 1 0 turn b", "found 'b'"),
+  )
+  expect mistake_in_line("panel far at 100000 0 0\npanel {line}").contains(named)
+}
+
 test "damaged text is read or refused, and never panics" (place: u16, inserted: Char?) {
   at = Int(place) % corner.size
   rest = if inserted is some(char) { "{char}{corner[at + 1..]}" } else { "" }

@@ -7,6 +7,31 @@ test "a file may end with a hold, with or without a line end" with scenarios {
   expect_result("", text, CommandResult { stdout: one_move_report })
 }
 
+test "a file may have a byte-order mark, CR LF, tabs and comments, and begin with its start"
+    with scenarios {
+  lines = [
+    "\u{feff}start a b  # both on the slab",
+    "finish top b",
+    "",
+    "panel slab at 0 0 0 turn -90 tilt -30",
+    "\thold a 0 100 single",
+    "\thold b 40 100",
+    "\thold top 0 130 single # last",
+  ]
+  stdout = """
+    Minimum arm span: 50.000 cm (exactly the square root of 2499.9604)
+    Widest stretch: 50.000 cm, after move 1
+      left hand on top (panel slab)
+      right hand on b (panel slab)
+
+     Move  Hand  Left  Right  Stretch (cm)
+    start        a     b            40.000
+        1  left  top   b            50.000  <- widest
+
+    """
+  expect_result("", lines.join("\r\n") + "\r\n", CommandResult { stdout })
+}
+
 test "bad input exits with 2" with scenarios {
   with_tool(() => {
     expect run_command("x") == refusal(2, "\"x\": no such file or folder")
@@ -16,6 +41,13 @@ test "bad input exits with 2" with scenarios {
     scenarios.write_file("binary", [u8(0xff)])
     expect run_command("binary") == refusal(2, "the input isn't UTF-8 text")
   })
+}
+
+test "a finish that matches on a single-hand hold is a mistake, and not an impossible route"
+    with scenarios {
+  text = "panel p at 0 0 0\nhold a 0 0\nhold top 0 90 single\nstart a a\nfinish top top\n"
+  message = "line 5: both hands can't be on 'top', which is a single-hand hold"
+  expect_result("", text, refusal(2, message))
 }
 
 // An editor shows `hold middle` on a line of its own, and with that hold the span is 100 cm.

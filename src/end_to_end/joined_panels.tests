@@ -122,6 +122,10 @@ test "a mistake in placing a panel on another exits with 2, and gives the line" 
       "line 3: there's no panel named 'head' on an earlier line",
     ),
     (
+      "panel p at 0 0 0\nhold a 0 0\npanel q on missing 12cm 0 tilt 400",
+      "line 3: there's no panel named 'missing' on an earlier line",
+    ),
+    (
       "panel base at 0 60000 0\npanel head on base 0 40001\nhold a 0 0",
       "line 2: the origin's X, Y or Z comes out beyond 100000 cm either way",
     ),
@@ -153,6 +157,23 @@ test "a chain that's too long is refused at its first panel past the limit" with
     expect run_command("", input: text)
       == refusal(2, "line 13: the chain is longer than 1000000 cm")
   })
+}
+
+test "a panel that's past both limits is refused for its origin" with scenarios {
+  text = """
+    panel p0 at 0 0 0
+    hold a 0 0
+    panel p1 on p0 100000 -100000
+    panel p2 on p1 -100000 100000
+    panel p3 on p2 100000 -100000
+    panel p4 on p3 -100000 100000
+    panel p5 on p4 100000 -100000
+    panel p6 on p5 1 0
+    start a a
+    finish a a
+    """
+  message = "line 8: the origin's X, Y or Z comes out beyond 100000 cm either way"
+  expect_result("", text, refusal(2, message))
 }
 
 test "the longest chain is accepted, and keeps its hold at the nearest grid point" with scenarios {

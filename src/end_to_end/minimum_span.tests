@@ -55,6 +55,32 @@ test "a reach may pass through a fin" with scenarios {
   expect_result("", text, CommandResult { stdout })
 }
 
+test "of several sequences that tie, the same one is always shown" with scenarios {
+  text = """
+    panel p at 0 0 0
+    hold low 0 0
+    hold east 30 40
+    hold west -30 40
+    hold top 0 80
+    start low low
+    finish top top
+    """
+  stdout = """
+    Minimum arm span: 50.000 cm (exactly the square root of 2500)
+    Widest stretch: 50.000 cm, after move 1
+      left hand on low (panel p)
+      right hand on east (panel p)
+
+     Move  Hand   Left  Right  Stretch (cm)
+    start         low   low           0.000
+        1  right  low   east         50.000  <- widest
+        2  left   top   east         50.000
+        3  right  top   top           0.000
+
+    """
+  expect_result("", text, CommandResult { stdout })
+}
+
 test "an impossible route exits with 1" with scenarios {
   swap = "panel p at 0 0 0\nhold a 0 0 single\nhold b 9 0 single\nstart a b\nfinish b a\n"
   with_tool(() => {

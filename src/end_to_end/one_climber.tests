@@ -143,6 +143,32 @@ test "a start that's too wide puts every hold out of reach" with scenarios {
   expect_result("--span 99.5", text, CommandResult { exit_code: 4, stdout })
 }
 
+test "a hold past the finish is in reach, unless it's even 0.001 cm too far" with scenarios {
+  text = """
+    panel p at 0 0 0
+    hold a 0 0
+    hold b 0 50 single
+    hold past 0 100
+    hold far 0 150.001
+    start a a
+    finish a b
+    """
+  stdout = """
+    A span of 50.000 cm finishes, with 0.000 cm to spare.
+    Out of reach: far
+    Minimum arm span: 50.000 cm (exactly the square root of 2500)
+    Widest stretch: 50.000 cm, after move 1
+      left hand on a (panel p)
+      right hand on b (panel p)
+
+     Move  Hand   Left  Right  Stretch (cm)
+    start         a     a             0.000
+        1  right  a     b            50.000  <- widest
+
+    """
+  expect_result("--span 50", text, CommandResult { stdout })
+}
+
 const diagonal = """
   panel wall at 0 0 0
     hold a 0 0 single

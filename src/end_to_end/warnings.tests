@@ -88,7 +88,7 @@ test "a warning names every hold at the point, even if they're out of reach" wit
 // Going by name, by place, or by the second or the single-hand hold would put `b y` first.
 test "warnings come in the order of their first holds" with scenarios {
   text = """
-    panel wall at 0 0 0
+    panel p at 0 0 0
     hold z 9 9
     hold b 0 0 single
     hold y 0 0
@@ -96,9 +96,17 @@ test "warnings come in the order of their first holds" with scenarios {
     start z z
     finish z z
     """
-  with_tool(() => {
-    expect run_command("", input: text).stderr == warnings(["z c", "b y"])
-  })
+  stdout = """
+    Minimum arm span: 0.000 cm (exactly the square root of 0)
+    Widest stretch: 0.000 cm, at the start
+      left hand on z (panel p)
+      right hand on z (panel p)
+
+     Move  Hand  Left  Right  Stretch (cm)
+    start        z     z             0.000  <- widest
+
+    """
+  expect_result("", text, CommandResult { stdout, stderr: warnings(["z c", "b y"]) })
 }
 
 test "an impossible route gets its warning too" with scenarios {
