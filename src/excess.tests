@@ -1,4 +1,5 @@
-import ./model { Sketch, at, jug, mono, route_of }
+import ./model
+import ./small_routes { Sketch, SquaredSpan, at, jug, mono, route_of }
 
 test "a longer way round is taken if it has less excess" {
   ladder = route_of([jug(0, 0), jug(0, 2), jug(0, 4)], at(0, 0), at(2, 2))
@@ -22,10 +23,14 @@ test "a route that starts at its finish takes no moves" {
   expect least(route, Climber { span: 1 }, 4) == [at(0, 1)]
 }
 
-type Span = Int where 0 <= it <= 3
-type Limit = Int where 0 <= it <= 48
+// Most stretches are too wide for so short a span, so most routes have some excess.
+type ShortSpanSteps = Int where 0 <= it <= 3
 
-test "the excess and the moves are the plain solver's" (sketch: Sketch, span: Span, limit: Limit) {
+test "the excess and the moves are the plain solver's" (
+  sketch: Sketch,
+  span: ShortSpanSteps,
+  limit: SquaredSpan,
+) {
   route = sketch.route() else return
   for tried in [limit, model.smallest_span(route) else limit] {
     found = least(route, Climber { span }, tried)

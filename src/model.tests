@@ -1,40 +1,7 @@
-// Small routes for tests, and a slow, plain solver that's written from the spec's words. It
-// searches whole positions, and calls none of the program's logic.
-import ./grid { Point }
-import ./route { Hold, Position, Route }
-
-// With so few values, ties are common, and so are two holds in one place.
-pub type Near = Int where 0 <= it <= 4
-pub data Spot { x: Near, y: Near, z: Near, is_single_hand: Bool }
-
-pub fn jug(x: Near, y: Near) -> Spot { Spot { x, y, z: 0, is_single_hand: false } }
-
-pub fn mono(x: Near, y: Near) -> Spot { Spot { x, y, z: 0, is_single_hand: true } }
-
-pub fn at(left: Size, right: Size) -> Position { Position { left, right } }
-
-pub fn route_of(spots: [Spot], start: Position, finish: Position) -> Route {
-  holds = List.filled_by(spots.size, i => {
-    Spot { x, y, z, is_single_hand } = spots[i]
-    Hold { name: "h{i}", panel: "wall", point: Point { x, y, z }, is_single_hand }
-  })
-
-  Route(holds, start, finish) catch _ { panic("the test's route has a forbidden match") }
-}
-
-// Any route of 1 to 9 holds. The four ends are wrapped around to fit the holds.
-pub data Sketch { first: Spot, others: [Spot?; 8], ends: [u8; 4] }
-
-// Returns none if the sketch starts or finishes with a forbidden match.
-pub fn Sketch.route(self) -> Route? {
-  spots = [@first] + @others.filter_map(spot => spot)
-  ends = @ends.map(end => Int(end) % spots.size)
-  for i in [0, 2] {
-    if ends[i] == ends[i + 1] and spots[ends[i]].is_single_hand { return none }
-  }
-
-  route_of(spots, at(ends[0], ends[1]), at(ends[2], ends[3]))
-}
+// A slow, plain solver that's written from the spec's words. It searches whole positions, and calls
+// none of the program's logic.
+import ./route { Position, Route }
+import ./small_routes { at }
 
 pub fn width(route: Route, position: Position) -> Int {
   a = route.holds[position.left].point

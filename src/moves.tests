@@ -1,4 +1,5 @@
-import ./model { Sketch, at, jug, mono, route_of }
+import ./model
+import ./small_routes { Sketch, SquaredSpan, at, jug, mono, route_of }
 
 test "a longer span skips holds" {
   ladder = route_of([jug(0, 0), jug(0, 1), jug(0, 2)], at(0, 0), at(2, 2))
@@ -18,9 +19,7 @@ test "hands swap by matching on the hold that allows it" {
   expect fewest(route, 1) == [at(0, 1), at(1, 1), at(1, 0)]
 }
 
-type Span = Int where 0 <= it <= 48
-
-test "the moves are a climb, and as few as the plain solver's" (sketch: Sketch, span: Span) {
+test "the moves are a climb, and as few as the plain solver's" (sketch: Sketch, span: SquaredSpan) {
   route = sketch.route() else return
   for tried in [span, model.smallest_span(route) else span] {
     found = fewest(route, tried)

@@ -16,7 +16,7 @@ fn square(squared: Int) -> Text {
 // Reads the two holds in a row of the table of moves.
 fn position_in(row: Str) -> Position {
   holds = row.words().filter_map(word => word.strip_prefix("h")?.parse_digits(10))
-  model.at(holds[0], holds[1])
+  Position { left: holds[0], right: holds[1] }
 }
 
 fn single_spaced_lines(report: Str) -> List<Text> {

@@ -1,4 +1,5 @@
-import ./model { Sketch, at, jug, mono, route_of }
+import ./model
+import ./small_routes { Sketch, SquaredSpan, at, jug, mono, route_of }
 
 test "the holds past a gap are out of reach" {
   ladder = route_of([jug(0, 4), jug(0, 0), jug(0, 3), jug(0, 1)], at(1, 1), at(0, 0))
@@ -20,9 +21,7 @@ test "if the start is too wide, every hold is out of reach" {
   expect out_of_reach(route, 3) == [0, 1, 2]
 }
 
-type Span = Int where 0 <= it <= 48
-
-test "it finds the same holds as the plain solver" (sketch: Sketch, span: Span) {
+test "it finds the same holds as the plain solver" (sketch: Sketch, span: SquaredSpan) {
   route = sketch.route() else return
   for tried in [span, model.width(route, route.start)] {
     expect out_of_reach(route, tried) == model.out_of_reach(route, tried)

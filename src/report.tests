@@ -1,6 +1,7 @@
-import ./model { Sketch }
+import ./model
 import ./printed
 import ./route_file
+import ./small_routes { Sketch, SpanSteps, at }
 
 fn report_for(text: Str) -> Text {
   read = route_file.parse(text)
@@ -57,7 +58,7 @@ test "the printed moves work with the printed span, and a step less doesn't" (sk
   var positions = List<Position>(), marked = List<Int>()
   for number, words in lines[6..] {
     columns = words[if number == 0 { 1 } else { 2 }..]
-    position = model.at(hold_in(columns[0]), hold_in(columns[1]))
+    position = at(hold_in(columns[0]), hold_in(columns[1]))
     if positions.last() is some(before) {
       expect words[1] == if position.right == before.right { "left" } else { "right" }
     }
@@ -75,9 +76,10 @@ test "every word of the report is right, where many stretches tie" (sketch: Sket
   printed.expect_right(drawn, describe(drawn, solution.solve(drawn) else return))
 }
 
-type Span = Int where 0 <= it <= 7
-
-test "every word for one climber is right, where many stretches tie" (sketch: Sketch, span: Span) {
+test "every word for one climber is right, where many stretches tie" (
+  sketch: Sketch,
+  span: SpanSteps,
+) {
   drawn = sketch.route() else return
   found = verdict.check(drawn, Climber { span }) else return
   printed.expect_right_for(drawn, span, describe_verdict(drawn, found))

@@ -1,4 +1,5 @@
-import ./model { Sketch, at, jug, mono, route_of }
+import ./model
+import ./small_routes { Sketch, at, jug, mono, route_of }
 
 test "the widest stretch is the first of equals" {
   ladder = route_of([jug(0, 0), jug(0, 1), jug(0, 3), jug(2, 3)], at(0, 1), at(3, 3))
@@ -21,12 +22,12 @@ test "a solution works, and nothing smaller does" (sketch: Sketch) {
 
 // Generated routes are hardly ever impossible, and two of these are.
 test "every route on one to three holds in a line" {
-  spots = List.filled_by(each(1..=3), i => {
+  holds = List.filled_by(each(1..=3), i => {
     if each(false, true) { mono(0, i * i) } else { jug(0, i * i) }
   })
 
-  start = at(each(0..spots.size), each(0..spots.size))
-  finish = at(each(0..spots.size), each(0..spots.size))
-  if [start, finish].any(end => end.left == end.right and spots[end.left].is_single_hand) { return }
-  check_against_model(route_of(spots, start, finish))
+  start = at(each(0..holds.size), each(0..holds.size))
+  finish = at(each(0..holds.size), each(0..holds.size))
+  if [start, finish].any(end => end.left == end.right and holds[end.left].is_single_hand) { return }
+  check_against_model(route_of(holds, start, finish))
 }

@@ -1,4 +1,5 @@
-import ./model { Sketch, at, jug, mono, route_of }
+import ./model
+import ./small_routes { Sketch, at, jug, mono, route_of }
 
 test "a ladder of jugs only needs its longest gap" {
   expect smallest(route_of([jug(0, 0), jug(0, 1), jug(0, 3), jug(0, 4)], at(0, 0), at(3, 3))) == 4

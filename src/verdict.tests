@@ -1,4 +1,5 @@
-import ./model { Sketch, at, jug, mono, route_of }
+import ./model
+import ./small_routes { Sketch, at, jug, mono, route_of }
 
 fn verdict_for(route: Route, span: climber.Steps) -> Verdict {
   check(route, Climber { span }) else panic("the test's route can be finished")
