@@ -14,6 +14,14 @@ pub fn fits(route: Route, position: Position, span: Int) -> Bool {
   width(route, position) <= span and not (is_match and route.holds[position.left].is_single_hand)
 }
 
+// Every position that one hand's move leads to, whether or not it's allowed.
+fn neighbors(route: Route, from: Position) -> List<Position> {
+  List
+    .filled_by(route.holds.size, hold => hold)
+    .flat_map(hold => [at(hold, from.right), at(from.left, hold)])
+    .filter(next => next != from)
+}
+
 // Returns none if a climber with this squared span can't finish.
 pub fn fewest_moves(route: Route, span: Int) -> Int? {
   if not fits(route, route.start, span) { return none }
@@ -21,12 +29,10 @@ pub fn fewest_moves(route: Route, span: Int) -> Int? {
   queue.push_back((route.start, 0))
   while queue.pop_front() is some((position, moves)) {
     if position == route.finish { return moves }
-    for hold in 0..route.holds.size {
-      for next in [at(hold, position.right), at(position.left, hold)] {
-        if fits(route, next, span) and not seen.has(next) {
-          seen.add(next)
-          queue.push_back((next, moves + 1))
-        }
+    for next in neighbors(route, position) {
+      if fits(route, next, span) and not seen.has(next) {
+        seen.add(next)
+        queue.push_back((next, moves + 1))
       }
     }
   }
@@ -34,17 +40,8 @@ pub fn fewest_moves(route: Route, span: Int) -> Int? {
   none
 }
 
-// Tries every squared span that two Spots can be apart.
+// The span is squared. It tries the distance between every two holds, shortest first.
 pub fn smallest_span(route: Route) -> Int? {
-  for span in 0..=48 {
-    if fewest_moves(route, span) is not none { return span }
-  }
-
-  none
-}
-
-// The same for a wall of any size, where it tries the distance between every two holds.
-pub fn smallest_stretch_that_finishes(route: Route) -> Int? {
   holds = List.filled_by(route.holds.size, hold => hold)
   stretches = holds.flat_map(left => holds.map(right => width(route, at(left, right)))).sorted()
   stretches.first_where(stretch => fewest_moves(route, stretch) is not none)
@@ -60,14 +57,6 @@ pub fn is_climb(route: Route, positions: [Position], span: Int) -> Bool {
   positions.first() == route.start
     and positions.last() == route.finish
     and positions.all(position => fits(route, position, span))
-}
-
-// Every position that one hand's move leads to, whether or not it's allowed.
-fn neighbors(route: Route, from: Position) -> List<Position> {
-  List
-    .filled_by(route.holds.size, hold => hold)
-    .flat_map(hold => [at(hold, from.right), at(from.left, hold)])
-    .filter(next => next != from)
 }
 
 // The holds that aren't in any position that a climber with this squared span can get to.

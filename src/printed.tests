@@ -1,5 +1,5 @@
-// Checks every word of a printed report against the plain solver. The route's holds have to be
-// named h0, h1 and so on.
+// Reads a printed report, and checks every word of it against the plain solver. The route's holds
+// have to be named h0, h1 and so on.
 import ./model
 import ./route { Position, Route }
 
@@ -13,19 +13,26 @@ fn square(squared: Int) -> Text {
   text.trim_suffix(".")
 }
 
-// Reads the two holds in a row of the table of moves.
-fn position_in(row: Str) -> Position {
-  holds = row.words().filter_map(word => word.strip_prefix("h")?.parse_digits(10))
-  Position { left: holds[0], right: holds[1] }
+pub fn single_spaced_lines(report: Str) -> List<Text> {
+  report.lines().map(line => line.words().list().join(" "))
 }
 
-fn single_spaced_lines(report: Str) -> List<Text> {
-  report.lines().map(line => line.words().list().join(" "))
+// Reads the minimum span in a report's first line, as grid steps.
+pub fn minimum_in(lines: [Text]) -> Int {
+  lines[0].words().get(3)?.replace(".", "").to_int() else panic("that word is a length")
+}
+
+// Reads the two holds in each row of the table of moves. The lines begin at the minimum span.
+pub fn positions_in(lines: [Text]) -> List<Position> {
+  lines[6..].map(row => {
+    holds = row.words().filter_map(word => word.strip_prefix("h")?.parse_digits(10))
+    Position { left: holds[0], right: holds[1] }
+  })
 }
 
 pub fn expect_right(route: Route, report: Str) {
   lines = single_spaced_lines(report)
-  positions = lines[6..].map(row => position_in(row))
+  positions = positions_in(lines)
   span = positions.map(position => model.width(route, position)).max()
     else panic("the table has the start")
   expect model.is_climb(route, positions, span)
@@ -41,8 +48,8 @@ pub fn expect_right_for(route: Route, span: Int, report: Str) {
   names = model.out_of_reach(route, span * span).map(hold => "h{hold}")
   if names.size > 0 { expect lines.remove(0) == "Out of reach: {names.join(" ")}" }
 
-  positions = lines[6..].map(row => position_in(row))
-  smallest = model.smallest_stretch_that_finishes(route) else panic("the route has a report")
+  positions = positions_in(lines)
+  smallest = model.smallest_span(route) else panic("the route has a report")
   if model.fewest_moves(route, span * span) is some(moves) {
     expect model.is_climb(route, positions, span * span) and positions.size - 1 == moves
     spare = centimeters(span - model.rounded_up(smallest))

@@ -1,7 +1,7 @@
 import ./model
 import ./printed
 import ./route_file
-import ./small_routes { Sketch, SpanSteps, at }
+import ./small_routes { Sketch, SpanSteps }
 
 fn report_for(text: Str) -> Text {
   read = route_file.parse(text)
@@ -42,33 +42,13 @@ test "the span is rounded up, and its square is exact" {
       """)
 }
 
-// Reads a length such as 1.250 as grid steps.
-fn steps_in(word: Str) -> Int { word.replace(".", "").to_int() else panic("that's a length") }
-
-// The model names its holds h0, h1 and so on.
-fn hold_in(word: Str) -> Size { word[1..].parse_digits(10) else panic("that's a hold") }
-
 test "the printed moves work with the printed span, and a step less doesn't" (sketch: Sketch) {
   drawn = sketch.route() else return
   found = solution.solve(drawn) else return
-  lines = describe(drawn, found).lines().map(line => line.words().map(word => "{word}"))
-  span = steps_in(lines[0][3])
+  lines = printed.single_spaced_lines(describe(drawn, found))
+  span = printed.minimum_in(lines)
+  expect model.is_climb(drawn, printed.positions_in(lines), span.pow(2))
   expect span == 0 or model.fewest_moves(drawn, (span - 1).pow(2)) is none
-
-  var positions = List<Position>(), marked = List<Int>()
-  for number, words in lines[6..] {
-    columns = words[if number == 0 { 1 } else { 2 }..]
-    position = at(hold_in(columns[0]), hold_in(columns[1]))
-    if positions.last() is some(before) {
-      expect words[1] == if position.right == before.right { "left" } else { "right" }
-    }
-
-    if columns.has("widest") { marked.push(model.width(drawn, position)) }
-    positions.push(position)
-  }
-
-  expect model.is_climb(drawn, positions, span.pow(2))
-  expect marked.size == 1 and positions.all(each => model.width(drawn, each) <= marked[0])
 }
 
 test "every word of the report is right, where many stretches tie" (sketch: Sketch) {

@@ -9,7 +9,7 @@ import ../walls
 test "the verdict for a random wall is the plain solver's" (seed: u64, percent: u8) with scenarios {
   wall = walls.draw(seed)
   route = route_file.parse(wall.text)
-  minimum = model.rounded_up(model.smallest_stretch_that_finishes(route) else return)
+  minimum = model.rounded_up(model.smallest_span(route) else return)
   with_tool(() => {
     for span in [minimum, max(minimum - 1, 0), minimum * percent / 170] {
       outcome = run_command("--span {printed.centimeters(span)}", input: wall.text)
