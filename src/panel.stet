@@ -2,6 +2,7 @@
 // floats, and the only one that rounds a position.
 //
 // Seen from in front of the wall, x runs to the right, y runs up and z runs toward the viewer.
+import ./chain
 import ./grid { Coordinate, Point }
 
 // This is 1 km, so that a hold is on the grid wherever its panel is, and whatever its angles.
@@ -21,19 +22,6 @@ type OriginCoordinate = F64 where -max_origin <= it <= max_origin
 // but would add up along a chain of panels, so it's carried to the next one.
 type Carry = F64 where -2e-10 <= it <= 2e-10
 
-// Sines and cosines are good to about 15 digits, so an origin's error grows with the length of the
-// chain of panels that leads to it. After 10 km, it's still well inside what `is_nearest` allows.
-pub const max_chain_centimeters = 1_000_000
-
-// A chain's length is a whole number of these tiny units. A float would round more coarsely as the
-// sum grew, and there may be any number of panels.
-const chain_units_per_cm = 1_000_000_000_000
-
-// Decimals that add up to exactly the limit can be read as a hair more, so this allows 0.000001 cm.
-const max_chain_length = max_chain_centimeters * chain_units_per_cm + 1_000_000
-
-type ChainLength = Int where 0 <= it <= max_chain_length
-
 // Why a panel can't be attached to another.
 pub type OverLimit = origin_too_far | chain_too_long
 
@@ -46,7 +34,7 @@ pub data Panel {
   tilt: Degrees,  // Positive overhangs, so 90 is a roof. Negative is a slab.
   turn: Degrees,  // Positive swings the right side toward the viewer.
   carry: (Carry, Carry, Carry) = (0, 0, 0),
-  chain_length: ChainLength = 0,  // Adds up each ACROSS and UP that leads here, without its sign.
+  chain_length: chain.Length = 0,
 }
 
 // Returns the grid point nearest to a spot that's measured along the panel's face from its origin.
@@ -102,29 +90,19 @@ pub fn Panel.attach(
     and (if fails :origin_too_far { is_beyond(spot, 100_000.0) })
 
   // Its chain is longer by ACROSS and UP, and it's called too long just when it is.
-  spec chain = chain_centimeters(self) + across.abs() + up.abs()
+  spec length = chain_centimeters(self) + across.abs() + up.abs()
   claim if succeeds {
-    (chain_centimeters(result) - chain).abs() <= 1e-8 and chain_centimeters(result) <= 1_000_000.01
+    (chain_centimeters(result) - length).abs() <= 1e-8 and chain_centimeters(result) <= 1_000_000.01
   }
 
-  claim if fails :chain_too_long { chain > 1_000_000.0 }
+  claim if fails :chain_too_long { length > 1_000_000.0 }
 
   offset = @offset_at_angles(Angle(@tilt), Angle(@turn), across, up)
   (x, carry_x) = shift(@x, offset.0)
   (y, carry_y) = shift(@y, offset.1)
   (z, carry_z) = shift(@z, offset.2)
-  chain_length = ChainLength.of(@chain_length + chain_units(across) + chain_units(up))
-    else fail OverLimit.chain_too_long
+  chain_length = chain.extended(@chain_length, across, up) else fail OverLimit.chain_too_long
   Panel { x, y, z, tilt, turn, carry: (carry_x, carry_y, carry_z), chain_length }
-}
-
-// Returns what a length adds to a chain.
-fn chain_units(length: Centimeters) -> ChainLength {
-  claim never panics
-  claim (F64(result) / 1e12 - length.abs()).abs() <= 1e-10
-
-  (length.abs() * F64(chain_units_per_cm)).to_int(0, max_chain_length)
-    else panic("a length is at most a tenth of the longest chain")
 }
 
 // Returns what to add to the origin to get to a spot. Like `locate_at_angles`, it's apart so that

@@ -1,5 +1,6 @@
 // Reads the text that describes a wall and its route. README.md gives the format.
 import unicode
+import ./chain
 import ./panel { Centimeters, Degrees, Panel }
 import ./route { Hold, Position, Route }
 
@@ -181,7 +182,7 @@ fn over_limit_message(reason: panel.OverLimit) -> Text {
   match reason {
     :origin_too_far =>
       "the origin's X, Y or Z comes out beyond {panel.max_centimeters} cm either way"
-    :chain_too_long => "the chain is longer than {panel.max_chain_centimeters} cm"
+    :chain_too_long => "the chain is longer than {chain.max_centimeters} cm"
   }
 }
 
