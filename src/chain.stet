@@ -1,6 +1,6 @@
 // The length of the chain of panels that leads to a panel, which is the sum of each ACROSS and UP
 // along the way, without its sign.
-import ./panel { Centimeters }
+import ./spot { Centimeters }
 
 // Sines and cosines are good to about 15 digits, so an origin's error grows with the length of its
 // chain. After 10 km, it's still well inside what `is_nearest` allows.

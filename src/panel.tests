@@ -1,9 +1,35 @@
 import ./space { Vector }
 
-fn angled(tilt: Degrees, turn: Degrees) -> Panel { Panel { x: 0, y: 0, z: 0, tilt, turn } }
+fn at(x: Centimeters, y: Centimeters, z: Centimeters) -> Origin {
+  Origin { spot: Spot { x, y, z } }
+}
+
+fn angled(tilt: Degrees, turn: Degrees) -> Panel { Panel { origin: at(0, 0, 0), tilt, turn } }
+
+type DrawnCoordinate = F64 where -origin.max_coordinate <= it <= origin.max_coordinate
+type DrawnCarry = F64 where -origin.max_carry <= it <= origin.max_carry
+
+// Any panel. A generated Panel would seldom have a far origin or a carry, since its limits are on
+// a whole Spot, and not on each number.
+data AnyPanel {
+  spot: [DrawnCoordinate; 3],
+  carry: [DrawnCarry; 3],
+  tilt: Degrees,
+  turn: Degrees,
+  chain_length: chain.Length,
+}
+
+fn AnyPanel.panel(self) -> Panel {
+  origin = Origin {
+    spot: Spot { x: @spot[0], y: @spot[1], z: @spot[2] },
+    carry: Spot { x: @carry[0], y: @carry[1], z: @carry[2] },
+  }
+
+  Panel { origin, tilt: @tilt, turn: @turn, chain_length: @chain_length }
+}
 
 test "an upright panel only moves its holds by its origin" {
-  panel = Panel { x: 100, y: -20, z: 3.5, tilt: 0, turn: 0 }
+  panel = Panel { origin: at(100, -20, 3.5), tilt: 0, turn: 0 }
   expect panel.locate(1.25, 30) == Point { x: 101_250, y: 10_000, z: 3_500 }
 }
 
@@ -45,38 +71,42 @@ test "a hold that's halfway between grid points goes away from zero" {
 }
 
 test "the panel's origin and the hold's offset are added before they're rounded" {
-  panel = Panel { x: 0.0004, y: 0.0006, z: 0, tilt: 0, turn: 0 }
+  panel = Panel { origin: at(0.0004, 0.0006, 0), tilt: 0, turn: 0 }
   expect panel.locate(0.0004, 0.0006) == Point { x: 1, y: 1, z: 0 }
 }
 
 test "the farthest holds are on the grid" {
-  far = each(-max_centimeters, max_centimeters)
-  panel = Panel { x: far, y: far, z: far, tilt: each(-90.0, 0.0, 90.0), turn: each(-45.0, 45.0) }
+  far = each(-spot.max_centimeters, spot.max_centimeters)
+  panel = Panel { origin: at(far, far, far), tilt: each(-90.0, 0.0, 90.0), turn: each(-45.0, 45.0) }
   point = panel.locate(far, far)
   expect [point.x, point.y, point.z].all(steps => steps.abs() <= 241_421_357)
 }
 
 // Rounding moves each end by at most half of a step's diagonal, so a length changes by less than 2.
 test "angles don't change the distance between two holds on a panel" (
-  panel: Panel,
+  drawn: AnyPanel,
   first: (Centimeters, Centimeters),
   second: (Centimeters, Centimeters),
 ) {
+  panel = drawn.panel()
   squared = grid.squared_distance(panel.locate(first.0, first.1), panel.locate(second.0, second.1))
   along_face = (first.0 - second.0).hypot(first.1 - second.1)
   expect (F64(squared).sqrt() - along_face * 1000).abs() < 2
 }
 
+fn modeled_spot(panel: Panel, across: Centimeters, up: Centimeters) -> Vector {
+  Spot { x, y, z } = panel.origin.spot
+  space.place(Vector { x, y, z }, panel.tilt, panel.turn, across, up)
+}
+
 fn check_against_model(panel: Panel, across: Centimeters, up: Centimeters) {
-  origin = Vector { x: panel.x, y: panel.y, z: panel.z }
-  spot = space.place(origin, panel.tilt, panel.turn, across, up)
-  expect space.is_nearest(panel.locate(across, up), spot)
+  expect space.is_nearest(panel.locate(across, up), modeled_spot(panel, across, up))
 }
 
 test "a hold is where the model puts it, at every 15 degrees of tilt and turn" {
   for tilt in -360..=360 by 15 {
     for turn in -360..=360 by 15 {
-      panel = Panel { x: -12.3456, y: 234.5678, z: -345.6789, tilt: F64(tilt), turn: F64(turn) }
+      panel = Panel { origin: at(-12.3456, 234.5678, -345.6789), tilt: F64(tilt), turn: F64(turn) }
       for (across, up) in [(98.7654, 43.2109), (-99_999.9, -76_543.2)] {
         check_against_model(panel, across, up)
       }
@@ -84,8 +114,8 @@ test "a hold is where the model puts it, at every 15 degrees of tilt and turn" {
   }
 }
 
-test "any hold is where the model puts it" (panel: Panel, across: Centimeters, up: Centimeters) {
-  check_against_model(panel, across, up)
+test "any hold is where the model puts it" (drawn: AnyPanel, across: Centimeters, up: Centimeters) {
+  check_against_model(drawn.panel(), across, up)
 }
 
 test "a headwall starts at the top of its overhang, and is upright" {
@@ -99,13 +129,14 @@ test "an attached panel's origin isn't rounded" {
 }
 
 test "an attached panel is where the model puts it, unless that's too far, and keeps its angles" (
-  base: Panel,
+  drawn: AnyPanel,
   across: Centimeters,
   up: Centimeters,
   tilt: Degrees,
   turn: Degrees,
 ) {
-  spot = space.place(Vector { x: base.x, y: base.y, z: base.z }, base.tilt, base.turn, across, up)
+  base = drawn.panel()
+  spot = modeled_spot(base, across, up)
   chain_length = F64(base.chain_length) / 1e12 + across.abs() + up.abs()
   panel = base.attach(across, up, tilt, turn) catch reason {
     match reason {
@@ -123,20 +154,20 @@ test "an attached panel is where the model puts it, unless that's too far, and k
 
 // In floats, the sine of 180 degrees isn't quite 0, and nor is the cosine of 270.
 test "an origin may stay exactly at the limit, at any right angles" {
-  far = each(-max_centimeters, max_centimeters)
+  far = each(-spot.max_centimeters, spot.max_centimeters)
   for angle in -360..=360 by 180 {
-    base = Panel { x: 0, y: 0, z: far, tilt: F64(angle), turn: F64(angle) }
+    base = Panel { origin: at(0, 0, far), tilt: F64(angle), turn: F64(angle) }
     expect base.attach(each(-far, far), far, 0, 0) succeeds
   }
 
-  roof = Panel { x: 0, y: far, z: 0, tilt: each(-270.0, -90.0, 90.0, 270.0), turn: 0 }
+  roof = Panel { origin: at(0, far, 0), tilt: each(-270.0, -90.0, 90.0, 270.0), turn: 0 }
   expect roof.attach(0, each(-far, far), 0, 0) succeeds
 }
 
 // Each sum rounds the same way, so a plain running total ends nearly a thousandth of a step off.
 test "a long chain of panels doesn't drift, on any axis" {
   (tilt, turn, axis) = each((90.0, -90.0, 0), (0.0, 0.0, 1), (90.0, 0.0, 2))
-  var panel = Panel { x: 90_000, y: 90_000, z: 90_000, tilt, turn }
+  var panel = Panel { origin: at(90_000, 90_000, 90_000), tilt, turn }
   for _ in 0..100_000 { panel = panel.attach(0, 0.1, tilt, turn) }
 
   // These are two hundred-thousandths of a step either side of halfway.

@@ -1,8 +1,10 @@
 // Reads the text that describes a wall and its route. README.md gives the format.
 import unicode
 import ./chain
-import ./panel { Centimeters, Degrees, Panel }
+import ./origin { Origin }
+import ./panel { Panel }
 import ./route { Hold, Position, Route }
+import ./spot { Centimeters, Degrees, Spot }
 
 part proofs/route_file
 
@@ -29,7 +31,7 @@ type Draft {
   claim every index, hold in @holds { @hold_indexes.get(hold.name) == index }
 
 pub fn parse(text: Str) -> Route {
-  claim never panics except [panel.Angle.new]
+  claim never panics except [spot.Angle.new]
   claim if succeeds {
     any read_lines(_) returned read { identical(read, result) }
   }
@@ -140,9 +142,7 @@ fn Draft.add_panel(edit self, words: [Str]) {
   panel_name = parse_name(name)
   surface = match words {
     [_, "at", x, y, z, ..] => Panel {
-      x: parse_length(x),
-      y: parse_length(y),
-      z: parse_length(z),
+      origin: Origin { spot: Spot { x: parse_length(x), y: parse_length(y), z: parse_length(z) } },
       tilt: parse_angle(tilt),
       turn: parse_angle(turn),
     }
@@ -181,7 +181,7 @@ fn Draft.attach_to(self, other: Str, across: Str, up: Str, tilt: Str, turn: Str)
 fn over_limit_message(reason: panel.OverLimit) -> Text {
   match reason {
     :origin_too_far =>
-      "the origin's X, Y or Z comes out beyond {panel.max_centimeters} cm either way"
+      "the origin's X, Y or Z comes out beyond {spot.max_centimeters} cm either way"
     :chain_too_long => "the chain is longer than {chain.max_centimeters} cm"
   }
 }
@@ -232,12 +232,12 @@ fn parse_name(word: Str) -> Text {
 
 fn parse_length(word: Str) -> Centimeters {
   if word.to_float() is some(number) and Centimeters.of(number) is some(length) { return length }
-  fail out_of_range(word, "centimeters", panel.max_centimeters)
+  fail out_of_range(word, "centimeters", spot.max_centimeters)
 }
 
 fn parse_angle(word: Str) -> Degrees {
   if word.to_float() is some(number) and Degrees.of(number) is some(angle) { return angle }
-  fail out_of_range(word, "degrees", panel.max_degrees)
+  fail out_of_range(word, "degrees", spot.max_degrees)
 }
 
 fn out_of_range(word: Str, unit: Str, limit: F64) -> BadLine {

@@ -36,10 +36,9 @@ spec fn angle_after(words: [Str], keyword: Str) -> Degrees? {
 
 // Reads the words NAME at X Y Z [tilt DEGREES] [turn DEGREES].
 spec fn panel_at(words: [Str]) -> Panel? {
+  (x, y, z) = (try length_at(words, 2), try length_at(words, 3), try length_at(words, 4))
   Panel {
-    x: try length_at(words, 2),
-    y: try length_at(words, 3),
-    z: try length_at(words, 4),
+    origin: Origin { spot: Spot { x, y, z } },
     tilt: try angle_after(words, "tilt"),
     turn: try angle_after(words, "turn"),
     chain_length: 0,
