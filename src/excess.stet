@@ -1,7 +1,7 @@
 // Finds the sequence of moves that overstretches a climber the least.
 import ./climber { Climber, excess_of, max_excess, total_excess }
 import ./grid { Squared }
-import ./grips { Grip, has_grip, is_in_reach, link_width }
+import ./grips { Grip, grip_count, has_grip, is_in_reach, left_grip, link_width, right_grip }
 import ./route { Position, Route, Walk, can_hold, is_attempt, is_climb, width }
 
 part proofs/excess
@@ -40,7 +40,7 @@ pub fn least(route: Route, climber: Climber, limit: Squared) -> List<Position>? 
   var ways = List<Way?>.filled(grips.count(route), none)
   var is_settled = List.filled(grips.count(route), false)
   at_finish = Cost { excess: climber.excess(route.stretch(route.finish)), moves: 0 }
-  for grip in [grips.left(route.finish), grips.right(route, route.finish)] {
+  for grip in [grips.left(route.finish.left), grips.right(route, route.finish.right)] {
     ways[grip] = Way { cost: at_finish, next: grip }
   }
 
@@ -50,13 +50,13 @@ pub fn least(route: Route, climber: Climber, limit: Squared) -> List<Position>? 
     invariant are_relaxed(route, climber, limit, ways, is_settled)
     invariant are_in_order(ways, is_settled)
       and are_bounded(ways, is_settled.count(settled => settled))
-    invariant not is_settled[route.start.left]
-      and not is_settled[route.holds.size + route.start.right]
+    invariant not is_settled[left_grip(route.start.left)]
+      and not is_settled[right_grip(route, route.start.right)]
     decreases is_settled.count(settled => not settled)
 
     proof no_climb_undercuts(route, climber, limit, ways, is_settled)
     (grip, cost) = try cheapest_unsettled(ways, is_settled)
-    if grip == grips.left(route.start) or grip == grips.right(route, route.start) {
+    if grip == grips.left(route.start.left) or grip == grips.right(route, route.start.right) {
       return follow(
         route,
         proof_only(climber),
@@ -118,6 +118,8 @@ fn offer_to_partners(
 
 // Lists the positions from the start, along the way from one of its grips, which takes this many
 // moves. The other grip mustn't have a cheaper way, or the first move could go nowhere.
+//
+// This is the loop of `follow` in moves.stet, which says why there are two.
 fn follow(
   route: Route,
   climber: ProofOnly<Climber>,

@@ -9,14 +9,15 @@ import ./route { Position, Route, Walk, can_hold, is_attempt, is_climb, is_legal
 
 part proofs/grips
 
-// The left hand's grips come first, in the order of the holds, and then the right hand's.
+// The left hand's grips come first, in the order of the holds, and then the right hand's. Only this
+// file relies on that: code uses the functions below, and proofs use the spec functions at the end.
 pub type Grip = Size
 
 pub fn count(route: Route) -> Size { 2 * route.holds.size }
 
-pub fn left(position: Position) -> Grip { position.left }
+pub fn left(hold: Size) -> Grip { hold }
 
-pub fn right(route: Route, position: Position) -> Grip { route.holds.size + position.right }
+pub fn right(route: Route, hold: Size) -> Grip { route.holds.size + hold }
 
 // Returns where the other hand's grips begin and end.
 pub fn partners(route: Route, grip: Grip) -> (Grip, Grip) {
@@ -38,6 +39,12 @@ pub inline fn link(route: Route, grip: Grip, partner: Grip) -> Squared? {
   both = position(route, grip, partner)
   if route.allows(both) { route.stretch(both) } else { none }
 }
+
+pub spec fn grip_count(route: Route) -> Int { 2 * route.holds.size }
+
+pub spec fn left_grip(hold: Int) -> Int { hold }
+
+pub spec fn right_grip(route: Route, hold: Int) -> Int { route.holds.size + hold }
 
 // One is a grip of the left hand, and the other of the right.
 pub spec fn are_partners(route: Route, a: Int, b: Int) -> Bool {
@@ -61,5 +68,6 @@ pub spec fn is_in_reach(route: Route, span: Int, a: Int, b: Int) -> Bool {
 }
 
 pub spec fn has_grip(route: Route, position: Position, grip: Int) -> Bool {
-  grip == position.left and grip < route.holds.size or grip == route.holds.size + position.right
+  (grip == left_grip(position.left) and position.left < route.holds.size)
+    or grip == right_grip(route, position.right)
 }

@@ -1,6 +1,6 @@
 // Finds the shortest sequence of moves for a climber with a given span.
 import ./grid { Squared }
-import ./grips { Grip, has_grip, is_in_reach }
+import ./grips { Grip, grip_count, has_grip, is_in_reach, left_grip, right_grip }
 import ./route { Position, Route, Walk, can_hold, is_attempt, is_climb }
 
 part proofs/moves
@@ -27,7 +27,7 @@ pub fn fewest(route: Route, span: Squared) -> List<Position>? {
 
   // This is a breadth-first search. It runs backward, so that its ways lead forward.
   var ways = List<Way?>.filled(grips.count(route), none)
-  for grip in [grips.left(route.finish), grips.right(route, route.finish)] {
+  for grip in [grips.left(route.finish.left), grips.right(route, route.finish.right)] {
     ways[grip] = Way { moves: 0, next: grip }
   }
 
@@ -41,7 +41,7 @@ pub fn fewest(route: Route, span: Squared) -> List<Position>? {
     decreases ways.count(way => way is none)
 
     proof no_climb_is_shorter(route, span, ways, moves)
-    for grip in [grips.left(route.start), grips.right(route, route.start)] {
+    for grip in [grips.left(route.start.left), grips.right(route, route.start.right)] {
       if ways[grip] is not none { return follow(route, proof_only(span), ways, grip, moves) }
     }
 
@@ -125,6 +125,9 @@ fn add_partners(route: Route, span: Squared, way: Way, edit ways: [Way?]) -> Boo
 
 // Lists the positions from the start, along the way from one of its grips, which takes this many
 // moves. The other grip mustn't have a shorter way, or the first move could go nowhere.
+//
+// excess.stet has the same loop over its own kind of Way. They're kept apart because each loop's
+// invariants are the proof for its search: this one counts moves, and that one adds up excess too.
 fn follow(
   route: Route,
   span: ProofOnly<Int>,
@@ -143,8 +146,8 @@ fn follow(
     invariant positions.size == done + 1 and is_attempt(route, positions, span)
     invariant grip < ways.size and ways[grip]?.moves == moves - done
     invariant has_grip(route, positions[done], grip)
-    invariant not is_within(ways, positions[done].left, moves - done - 1)
-    invariant not is_within(ways, route.holds.size + positions[done].right, moves - done - 1)
+    invariant not is_within(ways, left_grip(positions[done].left), moves - done - 1)
+    invariant not is_within(ways, right_grip(route, positions[done].right), moves - done - 1)
     invariant done == 0 or positions[done] != route.finish
 
     way = ways[grip] else panic("a way leads to a grip that has one")

@@ -1,6 +1,6 @@
 // Finds the holds that a climber with a given span can't get to.
 import ./grid { Squared }
-import ./grips { Grip, is_in_reach, is_reachable }
+import ./grips { Grip, grip_count, is_in_reach, is_reachable, left_grip, right_grip }
 import ./route { Position, Route, Walk, can_touch, has_hold, is_attempt, width }
 
 part proofs/reachable
@@ -21,7 +21,7 @@ pub fn out_of_reach(route: Route, span: Squared) -> List<Size> {
   for hold in 0..route.holds.size {
     invariant every listed in holds { listed < hold }
 
-    if progress[hold] is :unseen and progress[route.holds.size + hold] is :unseen {
+    if progress[grips.left(hold)] is :unseen and progress[grips.right(route, hold)] is :unseen {
       holds.push(hold)
     }
   }
@@ -38,8 +38,8 @@ fn explore(route: Route, span: Squared) -> List<Progress> {
   var progress = List.filled(grips.count(route), Progress.unseen)
   if route.stretch(route.start) > span { return progress }
 
-  progress[grips.left(route.start)] = :seen
-  progress[grips.right(route, route.start)] = :seen
+  progress[grips.left(route.start.left)] = :seen
+  progress[grips.right(route, route.start.right)] = :seen
   proof grips.witness(route, Walk { positions: [route.start] }, span)
   while progress.find(:seen) is some(grip) {
     invariant are_sound(route, span, progress) and are_complete(route, span, progress)

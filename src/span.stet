@@ -1,6 +1,6 @@
 // Finds the smallest span that finishes a route.
 import ./grid { Squared }
-import ./grips { Grip, are_linked, is_reachable, link_width }
+import ./grips { Grip, are_linked, grip_count, is_reachable, left_grip, link_width, right_grip }
 import ./route { Position, Route, Walk, is_attempt, is_climb, width }
 
 part proofs/span
@@ -29,8 +29,8 @@ pub fn smallest(route: Route) -> Squared? {
 
   var needs = List.filled(grips.count(route), unreached)
   var is_settled = List.filled(grips.count(route), false)
-  needs[grips.left(route.start)] = route.stretch(route.start)
-  needs[grips.right(route, route.start)] = route.stretch(route.start)
+  needs[grips.left(route.start.left)] = route.stretch(route.start)
+  needs[grips.right(route, route.start.right)] = route.stretch(route.start)
 
   proof grips.start_is_reachable(route)
   loop {
@@ -48,7 +48,7 @@ pub fn smallest(route: Route) -> Squared? {
     grip = try cheapest_unsettled(needs, is_settled)
 
     // Once the left hand is in place, one move of the right hand finishes the route.
-    if grip == grips.left(route.finish) {
+    if grip == grips.left(route.finish.left) {
       span = max(needs[grip], route.stretch(route.finish))
       proof grips.move_other_hand(route, grip, needs[grip], route.finish, span)
       return span

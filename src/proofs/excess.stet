@@ -109,9 +109,9 @@ spec fn are_sound(
   is_settled: [Bool],
 ) -> Bool {
   at_finish = excess_of(climber, width(route, route.finish))
-  ways.size == is_settled.size == 2 * route.holds.size
-    and is_within(ways, route.finish.left, at_finish, 0)
-    and is_within(ways, route.holds.size + route.finish.right, at_finish, 0)
+  ways.size == is_settled.size == grip_count(route)
+    and is_within(ways, left_grip(route.finish.left), at_finish, 0)
+    and is_within(ways, right_grip(route, route.finish.right), at_finish, 0)
     and every grip in 0..ways.size {
       if ways[grip] is some(way) {
         way.cost.excess >= at_finish
@@ -129,8 +129,8 @@ spec fn is_best_grip(route: Route, ways: [Way?], position: Position, grip: Int) 
   has_grip(route, position, grip)
     and 0 <= grip < ways.size
     and ways[grip] is some(way)
-    and is_no_cheaper(ways, position.left, way.cost)
-    and is_no_cheaper(ways, route.holds.size + position.right, way.cost)
+    and is_no_cheaper(ways, left_grip(position.left), way.cost)
+    and is_no_cheaper(ways, right_grip(route, position.right), way.cost)
 }
 
 // Nothing costs less: going backward, a climb has to leave the settled grips by one of their links.
@@ -182,8 +182,8 @@ proof fn keeps_up(
   spec excess = total_excess(route, climber, positions[at..])
   spec moves = positions.size - 1 - at
   claim has_unsettled_within(ways, is_settled, excess, moves)
-    or (is_within(ways, positions[at].left, excess, moves)
-      and is_within(ways, route.holds.size + positions[at].right, excess, moves))
+    or (is_within(ways, left_grip(positions[at].left), excess, moves)
+      and is_within(ways, right_grip(route, positions[at].right), excess, moves))
 
   decreases positions.size - at
 
@@ -220,7 +220,8 @@ proof fn no_climb_undercuts(
   require are_sound(route, climber, limit, ways, is_settled),
     are_relaxed(route, climber, limit, ways, is_settled)
   require route.start != route.finish
-  require not is_settled[route.start.left], not is_settled[route.holds.size + route.start.right]
+  require not is_settled[left_grip(route.start.left)],
+    not is_settled[right_grip(route, route.start.right)]
   claim every walk: Walk {
     if is_climb(route, walk.positions, limit) {
       has_unsettled_within(

@@ -15,8 +15,8 @@ pub proof fn witness(route: Route, walk: Walk, span: Int) {
   require is_attempt(route, walk.positions, span)
 
   spec last = walk.positions[walk.positions.size - 1]
-  claim is_reachable(route, last.left, span)
-  claim is_reachable(route, route.holds.size + last.right, span)
+  claim is_reachable(route, left_grip(last.left), span)
+  claim is_reachable(route, right_grip(route, last.right), span)
   claim if last == route.finish {
     any climb: Walk { is_climb(route, climb.positions, span) }
   }
@@ -24,8 +24,8 @@ pub proof fn witness(route: Route, walk: Walk, span: Int) {
 
 pub proof fn start_is_reachable(route: Route) {
   spec span = width(route, route.start)
-  claim is_reachable(route, route.start.left, span)
-  claim is_reachable(route, route.holds.size + route.start.right, span)
+  claim is_reachable(route, left_grip(route.start.left), span)
+  claim is_reachable(route, right_grip(route, route.start.right), span)
 
   witness(route, Walk { positions: [route.start] }, span)
 }
@@ -35,8 +35,8 @@ pub proof fn move_other_hand(route: Route, grip: Int, so_far: Int, to: Position,
   require is_reachable(route, grip, so_far), so_far <= span
   require has_grip(route, to, grip), can_hold(route, to, span)
 
-  spec arrives = is_reachable(route, to.left, span)
-    and is_reachable(route, route.holds.size + to.right, span)
+  spec arrives = is_reachable(route, left_grip(to.left), span)
+    and is_reachable(route, right_grip(route, to.right), span)
     and (to != route.finish or any climb: Walk { is_climb(route, climb.positions, span) })
   claim arrives
 
@@ -53,7 +53,7 @@ pub proof fn move_other_hand(route: Route, grip: Int, so_far: Int, to: Position,
 
 pub proof fn partners_are_reachable(route: Route, grip: Int, so_far: Int) {
   require is_reachable(route, grip, so_far)
-  claim every other in 0..2 * route.holds.size {
+  claim every other in 0..grip_count(route) {
     if are_linked(route, grip, other) {
       is_reachable(route, other, max(so_far, link_width(route, grip, other)))
     }

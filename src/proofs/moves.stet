@@ -7,8 +7,8 @@ spec fn is_within(ways: [Way?], grip: Int, moves: Int) -> Bool {
 }
 
 spec fn starts_within(route: Route, ways: [Way?], moves: Int) -> Bool {
-  is_within(ways, route.start.left, moves)
-    or is_within(ways, route.holds.size + route.start.right, moves)
+  is_within(ways, left_grip(route.start.left), moves)
+    or is_within(ways, right_grip(route, route.start.right), moves)
 }
 
 // The way's next grip is in reach, and one move nearer to the finish.
@@ -20,9 +20,9 @@ spec fn leads_on(route: Route, span: Int, ways: [Way?], grip: Int, way: Way) -> 
 
 // Every way can be followed to one of the finish's grips, in at most this many moves.
 spec fn are_sound(route: Route, span: Int, ways: [Way?], moves: Int) -> Bool {
-  ways.size == 2 * route.holds.size
-    and is_within(ways, route.finish.left, 0)
-    and is_within(ways, route.holds.size + route.finish.right, 0)
+  ways.size == grip_count(route)
+    and is_within(ways, left_grip(route.finish.left), 0)
+    and is_within(ways, right_grip(route, route.finish.right), 0)
     and every grip in 0..ways.size {
       if ways[grip] is some(way) {
         way.moves <= moves
@@ -70,18 +70,18 @@ proof fn keeps_up(
   ways: [Way?],
   moves: Int,
   positions: [Position],
-  left: Int,
+  remaining: Int,
 ) {
   require are_sound(route, span, ways, moves), are_complete(route, span, ways, moves)
-  require is_climb(route, positions, span), 0 <= left <= moves, left < positions.size
+  require is_climb(route, positions, span), 0 <= remaining <= moves, remaining < positions.size
 
-  spec position = positions[positions.size - 1 - left]
-  claim is_within(ways, position.left, left)
-  claim is_within(ways, route.holds.size + position.right, left)
+  spec position = positions[positions.size - 1 - remaining]
+  claim is_within(ways, left_grip(position.left), remaining)
+  claim is_within(ways, right_grip(route, position.right), remaining)
 
-  decreases left
+  decreases remaining
 
-  if left > 0 { keeps_up(route, span, ways, moves, positions, left - 1) }
+  if remaining > 0 { keeps_up(route, span, ways, moves, positions, remaining - 1) }
 }
 
 proof fn no_climb_is_shorter(route: Route, span: Int, ways: [Way?], moves: Int) {

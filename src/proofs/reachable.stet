@@ -3,14 +3,14 @@ part of reachable
 
 // The climber can get to each grip that has been seen.
 spec fn are_sound(route: Route, span: Int, progress: [Progress]) -> Bool {
-  progress.size == 2 * route.holds.size and every grip in 0..progress.size {
+  progress.size == grip_count(route) and every grip in 0..progress.size {
     progress[grip] == :unseen or is_reachable(route, grip, span)
   }
 }
 
 // The start has been seen if it fits, and so has each grip that's in reach of an explored one.
 spec fn are_complete(route: Route, span: Int, progress: [Progress]) -> Bool {
-  progress.size == 2 * route.holds.size
+  progress.size == grip_count(route)
     and (width(route, route.start) > span or has_seen(route, progress, route.start))
     and every a in 0..progress.size {
       every b in 0..progress.size {
@@ -20,10 +20,10 @@ spec fn are_complete(route: Route, span: Int, progress: [Progress]) -> Bool {
 }
 
 spec fn has_seen(route: Route, progress: [Progress], position: Position) -> Bool {
-  position.left < progress.size
-    and route.holds.size + position.right < progress.size
-    and progress[position.left] != :unseen
-    and progress[route.holds.size + position.right] != :unseen
+  left_grip(position.left) < progress.size
+    and right_grip(route, position.right) < progress.size
+    and progress[left_grip(position.left)] != :unseen
+    and progress[right_grip(route, position.right)] != :unseen
 }
 
 // Once every grip that has been seen is explored, no attempt can leave them.
@@ -41,7 +41,7 @@ proof fn seen_means_touched(route: Route, span: Int, progress: [Progress]) {
   require not progress.has(:seen)
   claim every hold in 0..route.holds.size {
     can_touch(route, hold, span)
-      == (progress[hold] != :unseen or progress[route.holds.size + hold] != :unseen)
+      == (progress[left_grip(hold)] != :unseen or progress[right_grip(route, hold)] != :unseen)
   }
 
   prove every walk: Walk {

@@ -19,9 +19,9 @@ spec fn are_enough(route: Route, needs: [Int]) -> Bool {
 // Nothing smaller is enough: a climb has to leave the settled grips by one of their links.
 
 spec fn are_relaxed(route: Route, needs: [Int], is_settled: [Bool]) -> Bool {
-  needs.size == is_settled.size == 2 * route.holds.size
-    and needs[route.start.left] <= width(route, route.start)
-    and needs[route.holds.size + route.start.right] <= width(route, route.start)
+  needs.size == is_settled.size == grip_count(route)
+    and needs[left_grip(route.start.left)] <= width(route, route.start)
+    and needs[right_grip(route, route.start.right)] <= width(route, route.start)
     and every a in 0..needs.size {
       every b in 0..needs.size {
         if is_settled[a] and are_linked(route, a, b) {
@@ -43,8 +43,8 @@ proof fn stays_settled(
   require are_relaxed(route, needs, is_settled), is_attempt(route, positions, span)
   require every grip in 0..needs.size { is_settled[grip] or needs[grip] > min(span, unreached - 1) }
   require 0 <= at < positions.size
-  claim needs[positions[at].left] <= min(span, unreached - 1)
-  claim needs[route.holds.size + positions[at].right] <= min(span, unreached - 1)
+  claim needs[left_grip(positions[at].left)] <= min(span, unreached - 1)
+  claim needs[right_grip(route, positions[at].right)] <= min(span, unreached - 1)
   decreases at
 
   if at > 0 {
@@ -53,7 +53,7 @@ proof fn stays_settled(
 }
 
 proof fn no_climb_undercuts(route: Route, needs: [Int], is_settled: [Bool]) {
-  require are_relaxed(route, needs, is_settled), not is_settled[route.finish.left]
+  require are_relaxed(route, needs, is_settled), not is_settled[left_grip(route.finish.left)]
   claim every walk: Walk {
     every span: Int {
       if is_climb(route, walk.positions, span) {
