@@ -1,8 +1,10 @@
-// Words a solution, or one climber's verdict, for the route setter.
+// Words what the route setter is told: a solution, one climber's verdict, and the warning for holds
+// at one spot.
 import unicode
 import ./climber { Climber }
 import ./grid { Squared }
 import ./route { Hold, Position, Route, is_legal }
+import ./sequence { Sequence }
 import ./solution { Solution }
 import ./verdict { Outcome, Verdict }
 
@@ -10,11 +12,11 @@ import ./verdict { Outcome, Verdict }
 type SquareCentimeters = Decimal(6)
 
 pub fn describe(route: Route, found: Solution) -> Text {
-  proved require found.widest < found.positions.size
-  proved require every position in found.positions { is_legal(route.holds, position) }
+  proved require found.shown.widest < found.shown.positions.size
+  proved require every position in found.shown.positions { is_legal(route.holds, position) }
   claim never panics
 
-  describe_moves(route, found, none)
+  describe_moves(route, found.squared_minimum, found.shown, none)
 }
 
 pub fn describe_verdict(route: Route, found: Verdict) -> Text {
@@ -30,7 +32,7 @@ pub fn describe_verdict(route: Route, found: Verdict) -> Text {
     text.add("Out of reach: {names.join(" ")}\n")
   }
 
-  text + describe_moves(route, found.shown, found.climber)
+  text + describe_moves(route, found.squared_minimum, found.shown, found.climber)
 }
 
 pub fn describe_shared_spot(holds: [Hold]) -> Text {
@@ -50,32 +52,32 @@ fn outcome_phrase(outcome: Outcome) -> Text {
 }
 
 // With a climber, it also marks the positions that are too wide for them.
-fn describe_moves(route: Route, found: Solution, climber: Climber?) -> Text {
-  widest = found.positions[found.widest]
-  moment = if found.widest == 0 { "at the start" } else { "after move {found.widest}" }
-  square = SquareCentimeters.units(found.span).text().without_trailing_zeros()
+fn describe_moves(route: Route, minimum: Squared, shown: Sequence, climber: Climber?) -> Text {
+  widest = shown.positions[shown.widest]
+  moment = if shown.widest == 0 { "at the start" } else { "after move {shown.widest}" }
+  square = SquareCentimeters.units(minimum).text().without_trailing_zeros()
   """
-    Minimum arm span: {length(found.span)} cm (exactly the square root of {square})
+    Minimum arm span: {length(minimum)} cm (exactly the square root of {square})
     Widest stretch: {length(route.stretch(widest))} cm, {moment}
       left hand on {hold_and_panel(route.holds[widest.left])}
       right hand on {hold_and_panel(route.holds[widest.right])}
 
-    {move_table(route, found, climber)}
+    {move_table(route, shown, climber)}
     """
 }
 
-fn move_table(route: Route, found: Solution, climber: Climber?) -> Text {
+fn move_table(route: Route, shown: Sequence, climber: Climber?) -> Text {
   var rows: List<List<Text>> = [["Move", "Hand", "Left", "Right", "Stretch (cm)"]]
-  for number, position in found.positions {
+  for number, position in shown.positions {
     var row: List<Text> = [
       if number == 0 { "start" } else { "{number}" },
-      if number == 0 { "" } else { moved_hand(found.positions[number - 1], position) },
+      if number == 0 { "" } else { moved_hand(shown.positions[number - 1], position) },
       route.holds[position.left].name,
       route.holds[position.right].name,
       length(route.stretch(position)),
     ]
     var marks = List<Text>()
-    if number == found.widest { marks.push("widest") }
+    if number == shown.widest { marks.push("widest") }
     if climber?.excess(route.stretch(position)) is some(excess) and excess > 0 {
       marks.push("too wide by {grid.centimeters(excess)}")
     }

@@ -1,13 +1,13 @@
 // The whole answer for a route: its smallest span, and the moves that show that it's enough.
 import ./grid { Squared }
 import ./moves
-import ./route { Position, Route, Walk, is_climb, width }
+import ./route { Route, Walk, is_climb, width }
+import ./sequence { Sequence }
 import ./span
 
 pub data Solution {
-  span: Squared,
-  positions: List<Position>,  // From the start to the finish.
-  widest: Size,               // The index of the first position that no other is wider than.
+  squared_minimum: Squared,
+  shown: Sequence,  // The fewest moves that fit the minimum span.
 }
 
 // Returns none if no span finishes the route.
@@ -16,7 +16,9 @@ pub fn solve(route: Route) -> Solution? {
   claim never panics
 
   // The span works, and the moves show it.
-  claim if result is some(found) { is_climb(route, found.positions, found.span) }
+  claim if result is some(found) {
+    is_climb(route, found.shown.positions, found.squared_minimum)
+  }
 
   // Any climb takes at least that span, and with just that span, at least as many moves. So there's
   // a solution whenever there's a climb.
@@ -24,30 +26,31 @@ pub fn solve(route: Route) -> Solution? {
     every other: Int {
       if is_climb(route, walk.positions, other) {
         result is some(found)
-          and found.span <= other
-          and (found.span < other or found.positions.size <= walk.positions.size)
+          and found.squared_minimum <= other
+          and (found.squared_minimum < other or found.shown.positions.size <= walk.positions.size)
       }
     }
   }
 
   // The stretch that's called the widest takes the whole span, and no earlier one does.
   claim if result is some(found) {
-    found.widest < found.positions.size
-      and width(route, found.positions[found.widest]) == found.span
-      and every earlier in 0..found.widest { width(route, found.positions[earlier]) < found.span }
+    Sequence { positions, widest } = found.shown
+    widest < positions.size
+      and width(route, positions[widest]) == found.squared_minimum
+      and every earlier in 0..widest { width(route, positions[earlier]) < found.squared_minimum }
   }
 
   // Nobody is told to share a single-hand hold, or to let go with both hands.
   claim if result is some(found) {
-    every position in found.positions {
+    every position in found.shown.positions {
       position.left != position.right or not route.holds[position.left].is_single_hand
     }
   }
 
   claim if result is some(found) {
-    every i in 1..found.positions.size {
-      found.positions[i].left == found.positions[i - 1].left
-        or found.positions[i].right == found.positions[i - 1].right
+    every i in 1..found.shown.positions.size {
+      found.shown.positions[i].left == found.shown.positions[i - 1].left
+        or found.shown.positions[i].right == found.shown.positions[i - 1].right
     }
   }
 
@@ -58,7 +61,5 @@ pub fn solve(route: Route) -> Solution? {
     prove not is_climb(route, same.positions, smallest - 1)
   }
 
-  widest = positions.find_where(position => route.stretch(position) == smallest)
-    else panic("if no position took the whole span, a smaller one would do")
-  Solution { span: smallest, positions, widest }
+  Solution { squared_minimum: smallest, shown: Sequence(route, positions) }
 }

@@ -1,19 +1,20 @@
 import ./model
+import ./route { Position }
 import ./small_routes { Sketch, at, jug, mono, route_of }
 
 test "the widest stretch is the first of equals" {
   ladder = route_of([jug(0, 0), jug(0, 1), jug(0, 3), jug(2, 3)], at(0, 1), at(3, 3))
   positions: List<Position> = [at(0, 1), at(2, 1), at(2, 3), at(3, 3)]
-  expect solve(ladder) == Solution { span: 4, positions, widest: 1 }
+  expect solve(ladder) == Solution { squared_minimum: 4, shown: Sequence { positions, widest: 1 } }
 }
 
 fn check_against_model(route: Route) {
   outcome = solve(route)
   expect (outcome is none) == (model.fewest_moves(route, Int.max_value()) is none)
   found = outcome else return
-  expect model.is_climb(route, found.positions, found.span)
-  expect model.fewest_moves(route, found.span - 1) is none
-  expect model.width(route, found.positions[found.widest]) == found.span
+  expect model.is_climb(route, found.shown.positions, found.squared_minimum)
+  expect model.fewest_moves(route, found.squared_minimum - 1) is none
+  expect model.width(route, found.shown.positions[found.shown.widest]) == found.squared_minimum
 }
 
 test "a solution works, and nothing smaller does" (sketch: Sketch) {

@@ -5,7 +5,7 @@ import ./grid { Squared }
 import ./moves
 import ./reachable
 import ./route { Position, Route, Walk, can_hold, can_touch, is_climb, is_legal, width }
-import ./solution { Solution }
+import ./sequence { Sequence, is_first_widest }
 import ./span
 
 // Both lengths are in grid steps.
@@ -15,7 +15,8 @@ pub data Verdict {
   climber: Climber,
   outcome: Outcome,
   out_of_reach: List<Size>,  // Indexes into the route's holds.
-  shown: Solution,           // The route's smallest span, with the moves for this climber.
+  squared_minimum: Squared,  // The route's smallest span, whoever climbs it.
+  shown: Sequence,           // For a climber who finishes, this may be wider than the minimum.
 }
 
 // Returns none if no span finishes the route.
@@ -28,13 +29,13 @@ pub fn check(route: Route, climber: Climber) -> Verdict? {
   // The minimum span is the route's. There's a verdict whenever there's a climb.
   claim if result is some(found) {
     found.climber == climber
-      and any walk: Walk { is_climb(route, walk.positions, found.shown.span) }
+      and any walk: Walk { is_climb(route, walk.positions, found.squared_minimum) }
   }
 
   claim every walk: Walk {
     every other: Int {
       if is_climb(route, walk.positions, other) {
-        result is some(found) and found.shown.span <= other
+        result is some(found) and found.squared_minimum <= other
       }
     }
   }
@@ -43,7 +44,7 @@ pub fn check(route: Route, climber: Climber) -> Verdict? {
   // there's no way with fewer moves.
   claim if result is some(found) and found.outcome is :finishes(spare) {
     is_climb(route, found.shown.positions, reach)
-      and spare == climber.span - grid.steps_to_cover(found.shown.span)
+      and spare == climber.span - grid.steps_to_cover(found.squared_minimum)
   }
 
   claim every walk: Walk {
@@ -56,16 +57,16 @@ pub fn check(route: Route, climber: Climber) -> Verdict? {
 
   // The printed minimum span finishes, and anything less doesn't.
   claim if result is some(found) {
-    (found.outcome is :finishes(_)) == (climber.span >= grid.steps_to_cover(found.shown.span))
+    (found.outcome is :finishes(_)) == (climber.span >= grid.steps_to_cover(found.squared_minimum))
   }
 
   // Otherwise the moves fit the minimum span, and no others that do are better.
   claim if result is some(found) and found.outcome is :falls_short(too_wide, total) {
-    is_climb(route, found.shown.positions, found.shown.span)
+    is_climb(route, found.shown.positions, found.squared_minimum)
       and too_wide == found.shown.positions.count(position => width(route, position) > reach)
       and total == total_excess(route, climber, found.shown.positions)
       and every walk: Walk {
-        if is_climb(route, walk.positions, found.shown.span) {
+        if is_climb(route, walk.positions, found.squared_minimum) {
           is_no_worse(route, climber, found.shown.positions, walk.positions)
         }
       }
@@ -105,13 +106,12 @@ pub fn check(route: Route, climber: Climber) -> Verdict? {
     fall_short(route, climber, smallest)
   }
 
-  widest =
-    positions.find_max_by(position => route.stretch(position)) else panic("a climb has a start")
   Verdict {
     climber,
     outcome,
     out_of_reach: reachable.out_of_reach(route, climber.squared_span()),
-    shown: Solution { span: smallest, positions, widest },
+    squared_minimum: smallest,
+    shown: Sequence(route, positions),
   }
 }
 
@@ -138,12 +138,4 @@ fn fall_short(route: Route, climber: Climber, smallest: Squared) -> (Outcome, Li
   }
 
   (:falls_short(too_wide, total), positions)
-}
-
-pub spec fn is_first_widest(route: Route, positions: [Position], at: Int) -> Bool {
-  0 <= at < positions.size
-    and (every position in positions { width(route, position) <= width(route, positions[at]) })
-    and every earlier in 0..at {
-      width(route, positions[earlier]) < width(route, positions[at])
-    }
 }

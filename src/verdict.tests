@@ -9,7 +9,7 @@ test "a climber who finishes may take fewer moves, and a wider stretch, than the
   found = verdict_for(route_of([jug(0, 0), jug(0, 1), jug(0, 2)], at(0, 0), at(2, 2)), 3)
   positions: List<Position> = [at(0, 0), at(0, 2), at(2, 2)]
   expect found.outcome == :finishes(2)
-  expect found.shown == Solution { span: 1, positions, widest: 1 }
+  expect found.squared_minimum == 1 and found.shown == Sequence { positions, widest: 1 }
 }
 
 test "the start and the finish count as too wide, and the widest is the first of equals" {
