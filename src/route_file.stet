@@ -17,6 +17,9 @@ type BadLine { message: Text }
 // A start or finish line. Its holds are looked up last, so it may come before them.
 type Hands { line_number: Size, left: Text, right: Text }
 
+// Where a panel line puts its origin.
+type Placement = at(Origin) | on(base: Panel, across: Centimeters, up: Centimeters)
+
 // What the lines so far have said.
 type Draft {
   panels: Map<Text, Panel> = Map(),
@@ -126,32 +129,58 @@ fn Draft.add_panel(edit self, words: [Str]) {
       }
   }
 
-  [name, _, _, _, _, ..] = words else fail panel_usage(words)
-  (tilt, turn) = match words[5..] {
-    [] => ("0", "0")
-    ["tilt", a] => (a, "0")
-    ["turn", b] => ("0", b)
-    ["tilt", a, "turn", b] | ["turn", b, "tilt", a] => (a, b)
-    else => fail panel_usage(words)
-  }
-
+  // If a line has several mistakes, the order of these steps decides which one is reported.
+  if not has_panel_layout(words) { fail panel_usage(words) }
+  name = words[0]
   if @panels.has(name) {
     fail BadLine { message: "there's already a panel named '{name}'" }
   }
 
   panel_name = parse_name(name)
-  surface = match words {
-    [_, "at", x, y, z, ..] => Panel {
-      origin: Origin { spot: Spot { x: parse_length(x), y: parse_length(y), z: parse_length(z) } },
-      tilt: parse_angle(tilt),
-      turn: parse_angle(turn),
-    }
-    [_, "on", other, across, up, ..] => @attach_to(other, across, up, tilt, turn)
-    else => fail panel_usage(words)
-  }
+  placement = @parse_placement(words)
+  tilt = parse_angle_after(words, "tilt")
+  turn = parse_angle_after(words, "turn")
+  surface = placement.to_panel(tilt, turn)
 
   @panels[name] = surface
   @current_panel = (panel_name, surface)
+}
+
+// Both forms have a name and four words that place the panel, and then each angle at most once.
+fn has_panel_layout(words: [Str]) -> Bool {
+  words.size >= 5
+    and words[5..] is [] | ["tilt" | "turn", _] | ["tilt", _, "turn", _] | ["turn", _, "tilt", _]
+}
+
+fn Draft.parse_placement(self, words: [Str]) -> Placement {
+  match words {
+    [_, "at", x, y, z, ..] =>
+      :at(Origin { spot: Spot { x: parse_length(x), y: parse_length(y), z: parse_length(z) } })
+    [_, "on", other, across, up, ..] => {
+      base = @panels.get(other)
+        else fail BadLine { message: "there's no panel named '{other}' on an earlier line" }
+      :on(base, parse_length(across), parse_length(up))
+    }
+    else => fail panel_usage(words)
+  }
+}
+
+// An angle that's left out of a panel line is 0.
+fn parse_angle_after(words: [Str], keyword: Str) -> Degrees {
+  match words[5..] {
+    [first, angle, ..] if first == keyword => parse_angle(angle)
+    [_, _, second, angle] if second == keyword => parse_angle(angle)
+    else => 0
+  }
+}
+
+fn Placement.to_panel(self, tilt: Degrees, turn: Degrees) -> Panel {
+  match self {
+    :at(origin) => Panel { origin, tilt, turn }
+    :on(base, across, up) => base.attach(across, up, tilt, turn) catch panel.OverLimit(reason) {
+      fail BadLine { message: over_limit_message(reason) }
+    }
+  }
 }
 
 // Gives the form that the line is meant to have, or both if there's no telling.
@@ -162,19 +191,6 @@ fn panel_usage(words: [Str]) -> BadLine {
     [_, "at", ..] => BadLine { message: "expected: {at_form}" }
     [_, "on", ..] => BadLine { message: "expected: {on_form}" }
     else => BadLine { message: "expected: {at_form}, or {on_form}" }
-  }
-}
-
-fn Draft.attach_to(self, other: Str, across: Str, up: Str, tilt: Str, turn: Str) -> Panel {
-  base = @panels.get(other)
-    else fail BadLine { message: "there's no panel named '{other}' on an earlier line" }
-  base.attach(
-    parse_length(across),
-    parse_length(up),
-    parse_angle(tilt),
-    parse_angle(turn),
-  ) catch panel.OverLimit(reason) {
-    fail BadLine { message: over_limit_message(reason) }
   }
 }
 

@@ -31,7 +31,7 @@ spec fn length_at(words: [Str], at: Int) -> Centimeters? {
 spec fn angle_after(words: [Str], keyword: Str) -> Degrees? {
   if words.size >= 7 and words[5] == keyword { return Degrees.of(try number_in(words[6])) }
   if words.size >= 9 and words[7] == keyword { return Degrees.of(try number_in(words[8])) }
-  Degrees.of(try number_in("0"))
+  Degrees.of(0.0)
 }
 
 // Reads the words NAME at X Y Z [tilt DEGREES] [turn DEGREES].
