@@ -27,7 +27,7 @@ pub fn Origin.moved(
 
   spec exact = placed(@spot, tilt, turn, across, up)
   claim if result is some(next) {
-    is_same_spot(next.spot, exact)
+    is_same_spot(next.spot, exact) and not is_beyond(exact, 100_000.00000002)
   } else {
     is_beyond(exact, 100_000.0)
   }

@@ -138,8 +138,8 @@ fn Draft.add_panel(edit self, words: [Str]) {
 
   panel_name = parse_name(name)
   placement = @parse_placement(words)
-  tilt = parse_angle_after(words, "tilt")
-  turn = parse_angle_after(words, "turn")
+  tilt = parse_angle_after(words[5..], "tilt")
+  turn = parse_angle_after(words[5..], "turn")
   surface = placement.to_panel(tilt, turn)
 
   @panels[name] = surface
@@ -166,8 +166,8 @@ fn Draft.parse_placement(self, words: [Str]) -> Placement {
 }
 
 // An angle that's left out of a panel line is 0.
-fn parse_angle_after(words: [Str], keyword: Str) -> Degrees {
-  match words[5..] {
+fn parse_angle_after(angle_words: [Str], keyword: Str) -> Degrees {
+  match angle_words {
     [first, angle, ..] if first == keyword => parse_angle(angle)
     [_, _, second, angle] if second == keyword => parse_angle(angle)
     else => 0

@@ -27,6 +27,8 @@ pub fn Angle.new(degrees: Degrees) -> Angle {
 
 // No coordinate is farther from zero than the limit.
 pub fn Spot.is_within(self, limit: F64) -> Bool {
+  claim result == (@x.abs() <= limit and @y.abs() <= limit and @z.abs() <= limit)
+
   -limit <= @x <= limit and -limit <= @y <= limit and -limit <= @z <= limit
 }
 
