@@ -16,7 +16,6 @@
 ## Other rules
 - The finish names which hand is where: `finish a b` wants the left hand on a and the right on b. The other way round can need a different span.
 - The hands may cross, and move down or sideways, freely. Only their distance is limited.
-- A start or a finish that matches on a single-hand hold is a mistake in the input (exit code 2), and not an impossible route.
 - A route that starts at its finish has no moves, and needs the span of that one position.
 - Among equally good sequences, the order of the holds in the file decides, so a file and a span always give the same answer.
 - Giving `--span` twice is a mistake in the command line.
@@ -28,4 +27,4 @@
 - Warnings are printed before the search begins, so they come ahead of the report or any other message.
 - Case matters in a name. A name may be of any length, and two that only look alike are different.
 - Lines end with LF or CR LF. Any other line break with text on both sides, such as a lone CR or U+2028, is a mistake, even in a comment.
-- There's exactly one start line and one finish line, anywhere in the file. Only the first mistake that's found is reported.
+- Only the first mistake that's found in a file is reported.

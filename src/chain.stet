@@ -3,7 +3,7 @@
 import ./spot { Centimeters }
 
 // Sines and cosines are good to about 15 digits, so an origin's error grows with the length of its
-// chain. After 10 km, it's still well inside what `is_nearest` allows.
+// chain. After 10 km, it's still well inside what `spot.is_nearest` allows.
 pub const max_centimeters = 1_000_000
 
 // A length is a whole number of these tiny units. A float would round more coarsely as the sum
